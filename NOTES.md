@@ -1,0 +1,24 @@
+# Notes
+
+## Open questions
+- **Is an item at risk at the very time that it enters late?** SPEC.md only settles the tie for a
+  withdrawal. We say no, as the textbooks do: entering at 30 means "known to have outlasted 30". So a
+  late entry with an exit at the same time is refused. An item that enters at 0 is at risk at 0, so
+  that a ticket can close on the day that it opens.
+- **Are "confidence bands" pointwise or simultaneous?** We give pointwise ones, which is what
+  survival plots usually show. They hold at each time by itself, and not for the whole curve at once.
+- **What is the median when the curve rests at exactly one half?** We take the time when it gets
+  there. Some programs take the middle of the flat stretch.
+- **Does a comparison of one kind of ending compare rates or cumulative shares?** We compare rates
+  (the cause-specific log-rank test), since SPEC.md names log-rank and not Gray's test.
+
+## Rules that must always hold
+1. The at-risk counts reconcile exactly with the entries, endings and withdrawals. No item is lost
+   or counted twice.
+2. An item withdrawn at an ending's time still counts as at risk.
+3. Survival never rises, and stays between 0 and 1.
+4. The median is the first time that the curve falls to one half. If it never does, the median is
+   "not reached". Rounding never decides which.
+5. A kind's cumulative share never falls, and the shares and survival add up to 1.
+6. A confidence band holds its estimate, and stays between 0 and 1.
+7. No answer depends on the order of the items, and no comparison on the order of the groups.

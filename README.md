@@ -1,0 +1,3 @@
+# survival
+
+A Stet package that estimates how long things last, while many of them are still going.
