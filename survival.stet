@@ -5,7 +5,11 @@
 pub module
 
 import ./src/items
+import ./src/risk
 
 pub type Item = items.Item
 pub type Outcome = items.Outcome
 pub type InvalidItem = items.InvalidItem
+
+pub type RiskTable = risk.RiskTable
+pub type Counts = risk.Counts
