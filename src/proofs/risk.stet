@@ -1,0 +1,76 @@
+// Why the risk table's running count is right.
+
+part of risk
+
+spec fn is_rising(times: [Int]) -> Bool {
+  every j in 0..times.size {
+    every i in 0..j { times[i] < times[j] }
+  }
+}
+
+spec fn are_event_times(times: [Int], items: [Item]) -> Bool {
+  is_rising(times) and (every time in times { time >= 0 }) and every item in items {
+    times.has(item.exit) and (item.entry == 0 or times.has(item.entry))
+  }
+}
+
+spec fn at_risk_after(items: [Item], time: Int) -> Int {
+  items.count(item => item.entry <= time < item.exit)
+}
+
+proof fn reconciles(items: [Item], time: Int) {
+  require time >= 0
+
+  spec at_risk = items.count(item => item.is_at_risk(time))
+  spec exits = endings_at(items, time) + withdrawals_at(items, time)
+
+  claim exits <= at_risk
+  claim at_risk_after(items, time) == at_risk - exits + late_entries_at(items, time)
+}
+
+// Nobody comes or goes between two event times, or before the first, or after the last.
+proof fn nothing_changes_before(items: [Item], times: [Int], next: Int, time: Int) {
+  require are_event_times(times, items), 0 <= next <= times.size, time >= 0
+  require next == 0 or times[next - 1] < time
+  require next == times.size or time <= times[next]
+
+  claim items.count(item => item.is_at_risk(time))
+    == if next == 0 {
+      items.count(item => item.entry == 0)
+    } else {
+      at_risk_after(items, times[next - 1])
+    }
+}
+
+proof fn run_is_counted(events: [Int], from: Int, to: Int, time: Int) {
+  require 0 <= from <= to <= events.size
+  require every k in 0..events.size { (events[k] == time) == (from <= k < to) }
+
+  claim events.count(event => event == time) == to - from
+}
+
+proof fn between_rows(items: [Item], table: RiskTable, time: Int) {
+  require every row in table.rows { row.is_true_of(items) }
+  require every item in items {
+    any row in table.rows { row.time == item.exit }
+  }
+
+  require every item in items {
+    item.entry == 0 or any row in table.rows { row.time == item.entry }
+  }
+
+  claim table.at(time).is_true_of(items)
+
+  spec next = table.rows.partition_point(row => row.time < time)
+  prove every i, row in table.rows { (i < next) == (row.time < time) }
+  if time >= 0 and next < table.rows.size {
+    spec until = table.rows[next].time
+    prove every item in items {
+      not (time <= item.exit < until) and (item.entry == 0 or not (time <= item.entry < until))
+    }
+
+    count_same(items, item => item.is_at_risk(time), item => item.is_at_risk(until))
+  } else {
+    prove every item in items { time < 0 or item.exit < time }
+  }
+}
