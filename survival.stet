@@ -4,6 +4,8 @@
 
 pub module
 
+import ./src/curve
+import ./src/estimate
 import ./src/items
 import ./src/risk
 
@@ -13,3 +15,7 @@ pub type InvalidItem = items.InvalidItem
 
 pub type RiskTable = risk.RiskTable
 pub type Counts = risk.Counts
+
+pub type Curve = curve.Curve
+pub type CurveRow = curve.CurveRow
+pub type Estimate = estimate.Estimate

@@ -21,3 +21,15 @@ pub fn items_of(sketches: [Sketch]) -> List<Item> {
     }
   })
 }
+
+// Weeks of remission in the leukemia trial of Freireich and others (1963), whose results are in
+// most textbooks. These patients were given the drug 6-MP.
+pub fn treated() -> List<Item> {
+  [6, 6, 6, 7, 10, 13, 16, 22, 23].map(week => ended(week))
+    + [6, 9, 10, 11, 17, 19, 20, 25, 32, 32, 34, 35].map(week => withdrawn(week))
+}
+
+// These were given a placebo.
+pub fn untreated() -> List<Item> {
+  [1, 1, 2, 2, 3, 4, 4, 5, 5, 8, 8, 8, 8, 11, 11, 12, 12, 15, 17, 22, 23].map(week => ended(week))
+}

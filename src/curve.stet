@@ -1,0 +1,77 @@
+// The Kaplan-Meier estimate of survival.
+
+import ./estimate { Estimate }
+import ./items { Item }
+import ./risk { Counts, RiskTable }
+
+// `survival` is the chance of lasting beyond the row's time, so it includes that time's endings.
+pub data CurveRow { counts: Counts, survival: Estimate }
+
+// It has a row for each row of the items' RiskTable, and is flat between them.
+pub type Curve { pub readonly rows: List<CurveRow> }
+  // Survival never rises.
+  claim every j in 0..@rows.size {
+    every i in 0..j { @rows[j].survival.value <= @rows[i].survival.value }
+  }
+  claim every row in @rows { 0.0 <= row.survival.value <= 1.0 }
+
+// Every kind of ending counts.
+pub fn Curve.new(items: [Item]) -> Curve {
+  claim result.rows.map(row => row.counts) == RiskTable(items).rows
+
+  table = RiskTable(items)
+
+  var rows = List<CurveRow>(), survival = 1.0, relative_variance = 0.0
+  for counts in table.rows {
+    invariant 0.0 <= survival <= 1.0
+    invariant every row in rows { survival <= row.survival.value <= 1.0 }
+
+    if counts.ended > 0 {
+      survival = after_endings(survival, counts.at_risk, counts.ended)
+      relative_variance += greenwood_term(counts)
+    }
+
+    standard_error = survival * relative_variance.sqrt()
+    rows.push(CurveRow { counts, survival: Estimate { value: survival, standard_error } })
+  }
+
+  Curve { rows }
+}
+
+// Returns the chance of lasting beyond a time, or none if the items weren't watched for that long.
+pub fn Curve.at(self, time: Int) -> Estimate? {
+  if not @is_known_at(time) { return none }
+
+  passed = @rows.partition_point(row => row.counts.time <= time)
+  if passed == 0 {
+    Estimate { value: 1.0, standard_error: 0.0 }
+  } else {
+    @rows[passed - 1].survival
+  }
+}
+
+// Nothing is known beyond the last exit, unless nothing was left by then.
+fn Curve.is_known_at(self, time: Int) -> Bool {
+  @rows.last() is some(last) and (time <= last.counts.time or last.survival.value == 0.0)
+}
+
+fn after_endings(survival: F64, at_risk: Int, ended: Int) -> F64 {
+  require 0.0 <= survival <= 1.0, 0 < ended <= at_risk
+
+  claim 0.0 <= result <= survival
+
+  share_left = F64(at_risk - ended) / F64(at_risk)
+  prove 0.0 <= F64(at_risk - ended) <= F64(at_risk)
+  prove 0.0 <= share_left <= 1.0
+  survival * share_left
+}
+
+// What one time's endings add to the variance of survival, divided by the square of survival.
+fn greenwood_term(counts: Counts) -> F64 {
+  survivors = counts.at_risk - counts.ended
+
+  // The formula divides by zero here. Survival is now 0, and so its variance is too.
+  if survivors == 0 { return 0.0 }
+
+  F64(counts.ended) / (F64(counts.at_risk) * F64(survivors))
+}

@@ -1,0 +1,68 @@
+import ./samples { Sketch, ended, items_of, treated, withdrawn }
+
+test "the leukemia trial gives the published curve and standard errors" {
+  published = [
+    (6, 21, 0.857, 0.0764),
+    (7, 17, 0.807, 0.0869),
+    (10, 15, 0.753, 0.0963),
+    (13, 12, 0.690, 0.1068),
+    (16, 11, 0.627, 0.1141),
+    (22, 7, 0.538, 0.1282),
+    (23, 6, 0.448, 0.1346),
+  ]
+
+  drops = Curve(treated()).rows.filter(row => row.counts.ended > 0)
+  expect drops.size == published.size
+  for i, (time, at_risk, survival, standard_error) in published {
+    expect drops[i].counts.time == time and drops[i].counts.at_risk == at_risk
+    expect drops[i].survival.value.is_near(survival, 0.0005)
+    expect drops[i].survival.standard_error.is_near(standard_error, 0.00005)
+  }
+}
+
+test "a late item doesn't soften the endings before its entry" {
+  curve = Curve([ended(2), withdrawn(9), Item(4, 6, :ended("broke"))])
+  expect [1, 2, 5, 6, 9].map(time => curve.at(time)?.value) == [1.0, 0.5, 0.5, 0.25, 0.25]
+}
+
+test "nothing is known beyond the last exit, unless nothing was left" {
+  expect Curve([ended(2), withdrawn(9)]).at(10) is none
+  expect Curve([]).at(0) is none
+  expect Curve([withdrawn(2), ended(9)]).at(10)?.value == 0.0
+}
+
+test "a curve that has reached 0 stays there when more items enter" {
+  curve = Curve([ended(1), Item(3, 5, :ended("broke")), Item(3, 8, :withdrawn)])
+  expect curve.rows.all(row => row.survival.value == 0.0 and row.survival.standard_error == 0.0)
+}
+
+test "with no withdrawals or late entries, survival is the share still going" (exits: List<u8>) {
+  curve = Curve(exits.map(exit => ended(exit)))
+  for row in curve.rows {
+    share = F64(exits.count(exit => exit > row.counts.time)) / F64(exits.size)
+    expect row.survival.value.is_near(share, 1e-12)
+    expect row.survival.standard_error.is_near(
+      (share * (1.0 - share) / F64(exits.size)).sqrt(),
+      1e-12,
+    )
+  }
+}
+
+test "survival is the product of the shares that outlast each moment" (sketches: List<Sketch>) {
+  items = items_of(sketches)
+  curve = Curve(items)
+  expect Curve(items.reversed()).rows == curve.rows
+
+  var product = 1.0
+  for time in -1..15 {
+    at_risk = items.filter(item => item.is_at_risk(time))
+    endings = at_risk.count(item => item.exit == time and item.outcome is :ended(_))
+    if endings > 0 { product *= 1.0 - F64(endings) / F64(at_risk.size) }
+
+    if product == 0.0 or items.any(item => item.exit >= time) {
+      expect curve.at(time) is some(survival) and survival.value.is_near(product, 1e-12)
+    } else {
+      expect curve.at(time) is none
+    }
+  }
+}
