@@ -19,3 +19,4 @@ pub type Counts = risk.Counts
 pub type Curve = curve.Curve
 pub type CurveRow = curve.CurveRow
 pub type Estimate = estimate.Estimate
+pub type Median = curve.Median

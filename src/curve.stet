@@ -1,6 +1,7 @@
 // The Kaplan-Meier estimate of survival.
 
 import ./estimate { Estimate }
+import ./half { on_true_side_of_half }
 import ./items { Item }
 import ./risk { Counts, RiskTable }
 
@@ -9,11 +10,26 @@ pub data CurveRow { counts: Counts, survival: Estimate }
 
 // It has a row for each row of the items' RiskTable, and is flat between them.
 pub type Curve { pub readonly rows: List<CurveRow> }
+  claim every j in 0..@rows.size {
+    every i in 0..j { @rows[i].counts.time < @rows[j].counts.time }
+  }
+
   // Survival never rises.
   claim every j in 0..@rows.size {
     every i in 0..j { @rows[j].survival.value <= @rows[i].survival.value }
   }
   claim every row in @rows { 0.0 <= row.survival.value <= 1.0 }
+
+pub type Median = reached(Int) | not_reached
+
+Median is Shown {
+  fn text(self) -> Text {
+    match self {
+      :reached(time) => "{time}"
+      :not_reached => "not reached"
+    }
+  }
+}
 
 // Every kind of ending counts.
 pub fn Curve.new(items: [Item]) -> Curve {
@@ -22,12 +38,13 @@ pub fn Curve.new(items: [Item]) -> Curve {
   table = RiskTable(items)
 
   var rows = List<CurveRow>(), survival = 1.0, relative_variance = 0.0
-  for counts in table.rows {
+  for i, counts in table.rows {
     invariant 0.0 <= survival <= 1.0
     invariant every row in rows { survival <= row.survival.value <= 1.0 }
 
     if counts.ended > 0 {
-      survival = after_endings(survival, counts.at_risk, counts.ended)
+      rounded = after_endings(survival, counts.at_risk, counts.ended)
+      survival = min(survival, on_true_side_of_half(rounded, table.rows[..=i]))
       relative_variance += greenwood_term(counts)
     }
 
@@ -48,6 +65,22 @@ pub fn Curve.at(self, time: Int) -> Estimate? {
   } else {
     @rows[passed - 1].survival
   }
+}
+
+// Returns the first time when survival is one half or less.
+pub fn Curve.median(self) -> Median {
+  claim (result is :not_reached) == @rows.all(row => row.survival.value > 0.5)
+  claim if result is :reached(time) {
+    @rows.any(row => row.counts.time == time)
+      and @rows.all(row => (row.survival.value <= 0.5) == (row.counts.time >= time))
+  }
+
+  @first_time(survival => survival.value <= 0.5)
+}
+
+fn Curve.first_time(self, has_fallen: fn(Estimate) -> Bool) -> Median {
+  row = @rows.first_where(row => has_fallen(row.survival)) else return :not_reached
+  :reached(row.counts.time)
 }
 
 // Nothing is known beyond the last exit, unless nothing was left by then.

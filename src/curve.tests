@@ -1,4 +1,6 @@
-import ./samples { Sketch, ended, items_of, treated, withdrawn }
+import big { Nat }
+
+import ./samples { Sketch, ended, items_of, treated, untreated, withdrawn }
 
 test "the leukemia trial gives the published curve and standard errors" {
   published = [
@@ -65,4 +67,65 @@ test "survival is the product of the shares that outlast each moment" (sketches:
       expect curve.at(time) is none
     }
   }
+}
+
+test "the leukemia trial gives the published medians" {
+  expect Curve(treated()).median() == :reached(23)
+  expect Curve(untreated()).median() == :reached(8)
+}
+
+test "the median isn't reached if the curve never falls to one half" {
+  expect Curve([ended(1), withdrawn(2), withdrawn(3)]).median() == :not_reached
+  expect "{Curve([]).median()}" == "not reached"
+}
+
+test "a curve that stops at exactly one half has reached its median" {
+  for half in 1..200 {
+    curve =
+      Curve(List.filled_by(2 * half, i => if i < half { ended(i + 1) } else { withdrawn(999) }))
+    expect curve.median() == :reached(half)
+    expect curve.at(999)?.value == 0.5
+  }
+}
+
+// Returns items whose curve is the product of the fractions, with a step at each of 1, 2, 3 and on.
+fn stepping_by(fractions: [(Int, Int)]) -> List<Item> {
+  var items = List<Item>()
+  for entry, (survivors, at_risk) in fractions {
+    items.grow_by(survivors, Item(entry, entry + 1, :withdrawn))
+    items.grow_by(at_risk - survivors, Item(entry, entry + 1, :ended("broke")))
+  }
+
+  items
+}
+
+test "a curve that misses one half by less than a float can show is on its true side" {
+  // The second list's product is larger, by 100,800 in about 4 * 10^21. The other factors make 1/2.
+  smaller = [4000, 4005, 4006, 4016, 4017, 4022]
+  larger = [4001, 4002, 4010, 4012, 4020, 4021]
+
+  over = List.filled_by(6, i => (larger[i] * (6 + i), smaller[i] * (7 + i)))
+  under = List.filled_by(6, i => (smaller[i] * (6 + i), larger[i] * (7 + i)))
+  expect Curve(stepping_by(over)).median() == :not_reached
+  expect Curve(stepping_by(under)).median() == :reached(6)
+}
+
+test "the median is the one that whole numbers give" (sketches: List<Sketch>) {
+  items = items_of(sketches)
+
+  var numerator = Nat.from_u64(1), denominator = Nat.from_u64(1), median = Median.not_reached
+  for time in 0..15 {
+    at_risk = items.filter(item => item.is_at_risk(time))
+    if at_risk.is_empty() { continue }
+
+    survivors = at_risk.count(item => item.exit > time or item.outcome is :withdrawn)
+    numerator = numerator.mul(Nat.from_u64(u64(survivors)))
+    denominator = denominator.mul(Nat.from_u64(u64(at_risk.size)))
+    if numerator.add(numerator).compare(denominator) <= 0 {
+      median = :reached(time)
+      break
+    }
+  }
+
+  expect Curve(items).median() == median
 }

@@ -1,0 +1,58 @@
+// Keeps rounding from deciding whether a curve has fallen to one half.
+//
+// Curves often land on exactly one half, and a product of floats often misses it. A tolerance would
+// mend that, but would also give a median to a curve that stops just short.
+
+import big { Nat }
+
+import ./risk { Counts }
+
+// Takes the survival that floats gave for these rows, and corrects it if need be, so that it's at
+// most 0.5 exactly when the true product is.
+pub fn on_true_side_of_half(survival: F64, rows: [Counts]) -> F64 {
+  claim if survival >= 0.0 { result >= 0.0 }
+
+  // Each row rounds twice, which near 0.5 adds up to half an epsilon. This allows twice that.
+  if not survival.is_near(0.5, F64(rows.size) * F64.epsilon()) { return survival }
+
+  (numerator, denominator) = exact_survival(rows)
+  order = numerator.shl(1).compare(denominator)
+  if order == 0 {
+    0.5
+  } else if order < 0 {
+    min(survival, 0.5)
+  } else {
+    max(survival, just_over_half)
+  }
+}
+
+const just_over_half = 0.5 + F64.epsilon() / 2.0
+
+// Returns survival as a numerator and a denominator.
+fn exact_survival(rows: [Counts]) -> (Nat, Nat) {
+  // One row's survivors are often the next row's number at risk, so most factors cancel.
+  var powers = Map<Int, Int>()
+  for row in rows {
+    powers.get_or_insert(row.at_risk - row.ended, 0) += 1
+    powers.get_or_insert(row.at_risk, 0) -= 1
+  }
+
+  var above = Deque<Nat>(), below = Deque<Nat>()
+  for count, power in powers {
+    if power > 0 { above.push_back(Nat.from_u64(u64(count)).pow(power)) }
+    if power < 0 { below.push_back(Nat.from_u64(u64(count)).pow(-power)) }
+  }
+
+  (product(above), product(below))
+}
+
+// Multiplying in rounds keeps the operands alike in size, which is far faster for a long list.
+fn product(take factors: Deque<Nat>) -> Nat {
+  loop {
+    decreases factors.size
+
+    first = factors.pop_front() else return Nat.from_u64(1)
+    second = factors.pop_front() else return first
+    factors.push_back(first.mul(second))
+  }
+}
