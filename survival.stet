@@ -18,5 +18,9 @@ pub type Counts = risk.Counts
 
 pub type Curve = curve.Curve
 pub type CurveRow = curve.CurveRow
-pub type Estimate = estimate.Estimate
 pub type Median = curve.Median
+pub type MedianInterval = curve.MedianInterval
+
+pub type Estimate = estimate.Estimate
+pub type Band = estimate.Band
+pub type Confidence = estimate.Confidence

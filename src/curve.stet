@@ -1,6 +1,6 @@
 // The Kaplan-Meier estimate of survival.
 
-import ./estimate { Estimate }
+import ./estimate { Confidence, Estimate, Estimator, usual_confidence }
 import ./half { on_true_side_of_half }
 import ./items { Item }
 import ./risk { Counts, RiskTable }
@@ -22,6 +22,8 @@ pub type Curve { pub readonly rows: List<CurveRow> }
 
 pub type Median = reached(Int) | not_reached
 
+pub data MedianInterval { low: Median, high: Median }
+
 Median is Shown {
   fn text(self) -> Text {
     match self {
@@ -32,10 +34,11 @@ Median is Shown {
 }
 
 // Every kind of ending counts.
-pub fn Curve.new(items: [Item]) -> Curve {
+pub fn Curve.new(items: [Item], confidence: Confidence = usual_confidence) -> Curve {
   claim result.rows.map(row => row.counts) == RiskTable(items).rows
 
   table = RiskTable(items)
+  estimator = Estimator(confidence)
 
   var rows = List<CurveRow>(), survival = 1.0, relative_variance = 0.0
   for i, counts in table.rows {
@@ -49,7 +52,7 @@ pub fn Curve.new(items: [Item]) -> Curve {
     }
 
     standard_error = survival * relative_variance.sqrt()
-    rows.push(CurveRow { counts, survival: Estimate { value: survival, standard_error } })
+    rows.push(CurveRow { counts, survival: estimator.estimate(survival, standard_error) })
   }
 
   Curve { rows }
@@ -76,6 +79,16 @@ pub fn Curve.median(self) -> Median {
   }
 
   @first_time(survival => survival.value <= 0.5)
+}
+
+// Returns the confidence interval for the median: the first times when the band's lower and upper
+// edges are one half or less. A curve that drops to 0 has no band there, so that drop can start the
+// interval but can't end it.
+pub fn Curve.median_interval(self) -> MedianInterval {
+  MedianInterval {
+    low: @first_time(survival => (survival.band?.low else survival.value) <= 0.5),
+    high: @first_time(survival => survival.band is some(band) and band.high <= 0.5),
+  }
 }
 
 fn Curve.first_time(self, has_fallen: fn(Estimate) -> Bool) -> Median {

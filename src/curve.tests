@@ -129,3 +129,52 @@ test "the median is the one that whole numbers give" (sketches: List<Sketch>) {
 
   expect Curve(items).median() == median
 }
+
+test "the leukemia trial gives the published bands" {
+  curve = Curve(treated())
+  for (time, low, high) in [(6, 0.6197, 0.9516), (13, 0.4316, 0.8491), (23, 0.1881, 0.6801)] {
+    expect curve.at(time)?.band is some(band)
+      and band.low.is_near(low, 0.00005)
+      and band.high.is_near(high, 0.00005)
+  }
+}
+
+test "the leukemia trial gives the published intervals for the medians" {
+  expect Curve(treated()).median_interval()
+    == MedianInterval { low: :reached(13), high: :not_reached }
+  expect Curve(untreated()).median_interval()
+    == MedianInterval { low: :reached(4), high: :reached(11) }
+}
+
+test "one item's ending doesn't pin down the median" {
+  expect Curve([ended(4)]).median_interval()
+    == MedianInterval { low: :reached(4), high: :not_reached }
+}
+
+test "more confidence takes a wider band" {
+  expect Curve(treated(), 0.9).at(10)?.band is some(narrow)
+    and Curve(treated(), 0.99).at(10)?.band is some(wide)
+    and wide.low < narrow.low
+    and narrow.high < wide.high
+}
+
+fn Median.time_or_never(self) -> Int {
+  if self is :reached(time) { time } else { Int.max_value() }
+}
+
+test "the bands hold the curve, and the interval holds the median" (
+  sketches: List<Sketch>,
+  confidence: Confidence,
+) {
+  curve = Curve(items_of(sketches), confidence)
+  for row in curve.rows {
+    if row.survival.band is some(band) {
+      expect 0.0 <= band.low <= row.survival.value <= band.high <= 1.0
+    }
+  }
+
+  interval = curve.median_interval()
+  expect interval.low.time_or_never()
+    <= curve.median().time_or_never()
+    <= interval.high.time_or_never()
+}
