@@ -8,6 +8,7 @@ import ./src/curve
 import ./src/estimate
 import ./src/items
 import ./src/risk
+import ./src/shares
 
 pub type Item = items.Item
 pub type Outcome = items.Outcome
@@ -24,3 +25,14 @@ pub type MedianInterval = curve.MedianInterval
 pub type Estimate = estimate.Estimate
 pub type Band = estimate.Band
 pub type Confidence = estimate.Confidence
+
+pub type ShareCurve = shares.ShareCurve
+pub type ShareRow = shares.ShareRow
+
+// Returns a curve for each kind of ending that the items have, in the order of the kinds' names.
+pub fn cumulative_shares(
+  items: [Item],
+  confidence: Confidence = estimate.usual_confidence,
+) -> Map<Text, ShareCurve> {
+  shares.cumulative_shares(items, confidence)
+}

@@ -60,14 +60,9 @@ pub fn Curve.new(items: [Item], confidence: Confidence = usual_confidence) -> Cu
 
 // Returns the chance of lasting beyond a time, or none if the items weren't watched for that long.
 pub fn Curve.at(self, time: Int) -> Estimate? {
-  if not @is_known_at(time) { return none }
+  if time > try @known_until() { return none }
 
-  passed = @rows.partition_point(row => row.counts.time <= time)
-  if passed == 0 {
-    Estimate { value: 1.0, standard_error: 0.0 }
-  } else {
-    @rows[passed - 1].survival
-  }
+  @after_rows(@rows.partition_point(row => row.counts.time <= time))
 }
 
 // Returns the first time when survival is one half or less.
@@ -96,9 +91,17 @@ fn Curve.first_time(self, has_fallen: fn(Estimate) -> Bool) -> Median {
   :reached(row.counts.time)
 }
 
+// Survival once the first `count` rows have passed.
+internal fn Curve.after_rows(self, count: Int) -> Estimate {
+  require 0 <= count <= @rows.size
+
+  if count == 0 { Estimate { value: 1.0, standard_error: 0.0 } } else { @rows[count - 1].survival }
+}
+
 // Nothing is known beyond the last exit, unless nothing was left by then.
-fn Curve.is_known_at(self, time: Int) -> Bool {
-  @rows.last() is some(last) and (time <= last.counts.time or last.survival.value == 0.0)
+internal fn Curve.known_until(self) -> Int? {
+  last = try @rows.last()
+  if last.survival.value == 0.0 { Int.max_value() } else { last.counts.time }
 }
 
 fn after_endings(survival: F64, at_risk: Int, ended: Int) -> F64 {
