@@ -7,6 +7,7 @@ pub module
 import ./src/curve
 import ./src/estimate
 import ./src/items
+import ./src/log_rank
 import ./src/risk
 import ./src/shares
 
@@ -35,4 +36,15 @@ pub fn cumulative_shares(
   confidence: Confidence = estimate.usual_confidence,
 ) -> Map<Text, ShareCurve> {
   shares.cumulative_shares(items, confidence)
+}
+
+pub type Group = log_rank.Group
+pub type GroupEndings = log_rank.GroupEndings
+pub type Comparison = log_rank.Comparison
+pub type CannotCompare = log_rank.CannotCompare
+
+// Runs the log-rank test on two or more groups. With a kind, only those endings count, and an item
+// that ends in another way is at risk until then.
+pub fn compare(groups: [Group], kind: Str? = none) -> Comparison fails CannotCompare {
+  log_rank.compare(groups, kind)
 }

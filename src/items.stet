@@ -47,3 +47,8 @@ pub fn Item.is_at_risk(self, time: Int) -> Bool {
   has_entered = if @entry == 0 { time >= 0 } else { time > @entry }
   has_entered and time <= @exit
 }
+
+// Returns the item with any other kind of ending turned into a withdrawal.
+internal fn Item.counting_only(self, kind: Str) -> Item {
+  if @outcome is :ended(own) and own == kind { self } else { Item { ..self, outcome: :withdrawn } }
+}

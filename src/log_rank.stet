@@ -1,0 +1,100 @@
+// The log-rank test of whether groups end at different rates.
+
+import math
+
+import ./distributions { chi_square_tail }
+import ./items { Item }
+import ./risk { RiskTable }
+
+pub data Group { name: Text, items: List<Item> }
+
+// `expected` is how many endings the group would have had if all the groups were alike.
+pub data GroupEndings { name: Text, observed: Int, expected: F64 }
+
+// `groups` is in the order that they were given. A small `p_value` says that they aren't all alike.
+pub data Comparison {
+  groups: List<GroupEndings>,
+  chi_square: F64,
+  degrees_of_freedom: Int,
+  p_value: F64,
+}
+
+pub type CannotCompare = too_few_groups | no_evidence
+
+CannotCompare is Shown {
+  fn text(self) -> Text {
+    match self {
+      :too_few_groups => "a comparison needs at least two groups"
+      :no_evidence => "no ending that some item outlasted happened while two groups were at risk"
+    }
+  }
+}
+
+// With a kind, only those endings count, and an item that ends in another way is at risk until
+// then.
+pub fn compare(groups: [Group], kind: Str? = none) -> Comparison fails CannotCompare {
+  if groups.size < 2 { fail :too_few_groups }
+
+  tables = groups.map(group => match kind {
+    some(only) => RiskTable(group.items.map(item => item.counting_only(only)))
+    none => RiskTable(group.items)
+  })
+
+  var endings = groups.map(group => GroupEndings { name: group.name, observed: 0, expected: 0.0 })
+  var links = List.filled_by(groups.size, later => List.filled(later, 0.0))
+  for time in ending_times(tables) { add_time(tables, time, edit endings, edit links) }
+
+  excess = endings.map(group => F64(group.observed) - group.expected)
+  (chi_square, degrees_of_freedom) = statistic(excess, links)
+  if degrees_of_freedom == 0 { fail :no_evidence }
+
+  p_value = chi_square_tail(chi_square, degrees_of_freedom)
+  Comparison { groups: endings, chi_square, degrees_of_freedom, p_value }
+}
+
+// For j < i, links[i][j] is minus the covariance of those two groups' endings, so it's never
+// negative. A group's variance is the sum of its links to all the others.
+type Links = List<List<F64>>
+
+fn ending_times(tables: [RiskTable]) -> List<Int> {
+  var times = tables.flat_map(table => table.rows.filter(row => row.ended > 0).map(row => row.time))
+  times.sort()
+  times.dedup()
+  times
+}
+
+// If the groups are alike, a time's endings are a random draw from all the items at risk.
+fn add_time(tables: [RiskTable], time: Int, edit endings: [GroupEndings], edit links: Links) {
+  counts = tables.map(table => table.at(time))
+  at_risk = F64(counts.sum(group => group.at_risk))
+  ended = F64(counts.sum(group => group.ended))
+  variance = if at_risk > 1.0 { ended * (at_risk - ended) / (at_risk - 1.0) } else { 0.0 }
+  parts = counts.map(group => F64(group.at_risk) / at_risk)
+
+  for i, part in parts {
+    endings[i].observed += counts[i].ended
+    endings[i].expected += ended * part
+    for j, edit link in links[i] { link += variance * part * parts[j] }
+  }
+}
+
+// Returns the chi-square statistic and its degrees of freedom, by Gaussian elimination of one group
+// at a time. Links are only ever added to, so a pivot is 0 exactly when its group has nothing left
+// to be compared with, and no tolerance is needed to find the rank.
+fn statistic(take excess: List<F64>, take links: Links) -> (F64, Int) {
+  var chi_square = 0.0, degrees_of_freedom = 0
+  for last in reverse 0..excess.size {
+    own = copy links[last]
+    pivot = math.sum(own)
+    if pivot == 0.0 { continue }
+
+    chi_square += excess[last].powi(2) / pivot
+    degrees_of_freedom += 1
+    for i, weight in own {
+      excess[i] += excess[last] * weight / pivot
+      for j, edit link in links[i] { link += weight * own[j] / pivot }
+    }
+  }
+
+  (chi_square, degrees_of_freedom)
+}
