@@ -1,0 +1,65 @@
+// Runs a million items through each call, and logs how long each took.
+
+import random
+import survival { Curve, Group, Item }
+
+const size = 1_000_000
+
+data WrongAnswer { what: Text }
+
+fn check(what: Str, is_right: fn() -> Bool fails survival.CannotCompare) {
+  start = Clock.monotonic()
+  if not is_right() { fail WrongAnswer { what } }
+  Log.line("{what}: {(Clock.monotonic() - start).ms()} ms")
+}
+
+// Lives are spread evenly up to a billion, so hardly any tie, and end in 1,000 equally likely ways.
+fn spread_out(seed: u64, count: Size) -> List<Item> {
+  var rng = random.new(seed), items = List<Item>()
+  while items.size < count {
+    life = rng.below(1_000_000_000)
+    entry = rng.below(2) * rng.below(500_000_000)
+    last_seen = entry + 1 + rng.below(2_000_000_000)
+    if life > last_seen {
+      items.push(Item(entry, last_seen, :withdrawn))
+    } else if life > entry {
+      items.push(Item(entry, life, :ended("kind {rng.below(1000)}")))
+    }
+  }
+
+  items
+}
+
+// This is a slow case for the median. Withdrawals and endings alternate, so no factors cancel, and
+// at time 668,448 the curve is just 2.2e-13 over one half (by mpmath), so they're all multiplied
+// out.
+fn grazing_one_half() -> List<Item> {
+  var items = List.filled(64_356, Item(0, 0, :ended("broke")))
+  for time in 1..=size - 64_356 {
+    items.push(Item(0, time, if time % 2 == 0 { :ended("broke") } else { :withdrawn }))
+  }
+
+  items
+}
+
+fn main() {
+  items = spread_out(1, size)
+  check(
+    "curve",
+    () => Curve(items).median() is :reached(time) and (time - 500_000_000).abs() < 5_000_000,
+  )
+
+  check("shares", () => {
+    shares = survival.cumulative_shares(items)
+    shares.size == 1000
+      and shares.all(
+        (_, curve) => curve.at(500_000_000) is some(share) and share.value.is_near(0.0005, 0.00015)
+      )
+  })
+
+  groups = List.filled_by(10, i => Group { name: "{i}", items: spread_out(u64(i), size / 10) })
+  check("ten groups", () => survival.compare(groups).p_value > 0.001)
+
+  grazing = grazing_one_half()
+  check("a median that needs exact arithmetic", () => Curve(grazing).median() == :reached(668_450))
+}
