@@ -65,6 +65,15 @@ pub fn Curve.at(self, time: Int) -> Estimate? {
   @after_rows(@rows.partition_point(row => row.counts.time <= time))
 }
 
+// Survival never rises from any time to a later one, whether or not they have rows.
+pub proof fn survival_never_rises(curve: Curve, earlier: Int, later: Int) {
+  require earlier <= later
+
+  claim if curve.at(later) is some(after) {
+    curve.at(earlier) is some(before) and 0.0 <= after.value <= before.value <= 1.0
+  }
+}
+
 // Returns the first time when survival is one half or less.
 pub fn Curve.median(self) -> Median {
   claim (result is :not_reached) == @rows.all(row => row.survival.value > 0.5)
@@ -74,6 +83,13 @@ pub fn Curve.median(self) -> Median {
   }
 
   @first_time(survival => survival.value <= 0.5)
+}
+
+// Looking up a time never contradicts the median.
+pub proof fn median_agrees_with_lookups(curve: Curve, time: Int) {
+  claim if curve.at(time) is some(survival) {
+    (survival.value <= 0.5) == (curve.median() is :reached(median) and median <= time)
+  }
 }
 
 // Returns the confidence interval for the median: the first times when the band's lower and upper
