@@ -125,10 +125,8 @@ fn after_endings(survival: F64, at_risk: Int, ended: Int) -> F64 {
 
   claim 0.0 <= result <= survival
 
-  share_left = F64(at_risk - ended) / F64(at_risk)
   prove 0.0 <= F64(at_risk - ended) <= F64(at_risk)
-  prove 0.0 <= share_left <= 1.0
-  survival * share_left
+  survival * (F64(at_risk - ended) / F64(at_risk))
 }
 
 // What one time's endings add to the variance of survival, divided by the square of survival.

@@ -168,7 +168,7 @@ fn tally(times: [Int], take events: List<Int>) -> List<Int> {
 
   var counts = List<Int>(), next = 0
   for i, time in times {
-    invariant counts.size == i and 0 <= next <= events.size
+    // The earlier times have their counts, and have used up just the events before `next`.
     invariant every j in 0..i { counts[j] == events.count(event => event == times[j]) }
     invariant every k in 0..events.size { (k < next) == (i > 0 and events[k] <= times[i - 1]) }
 

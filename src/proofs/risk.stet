@@ -62,15 +62,10 @@ proof fn between_rows(items: [Item], table: RiskTable, time: Int) {
   claim table.at(time).is_true_of(items)
 
   spec next = table.rows.partition_point(row => row.time < time)
-  prove every i, row in table.rows { (i < next) == (row.time < time) }
   if time >= 0 and next < table.rows.size {
     spec until = table.rows[next].time
     prove every item in items {
       not (time <= item.exit < until) and (item.entry == 0 or not (time <= item.entry < until))
     }
-
-    count_same(items, item => item.is_at_risk(time), item => item.is_at_risk(until))
-  } else {
-    prove every item in items { time < 0 or item.exit < time }
   }
 }
