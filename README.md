@@ -1,3 +1,107 @@
 # survival
 
-A Stet package that estimates how long things last, while many of them are still going.
+A Stet package that estimates how long things last, such as subscriptions, machine parts or support
+tickets, while many of them are still going. It gives at-risk tables, Kaplan-Meier curves with
+confidence bands, medians, the cumulative share of each kind of ending, and log-rank comparisons.
+
+Add it to your program with `stet add PATH_TO_THIS_FOLDER local/survival`, and then:
+
+```stet
+import local/survival { Curve, Group, Item }
+
+fn main() {
+  // Each item has an entry time, an exit time and an outcome.
+  basic = [
+    Item(0, 2, :ended("canceled")),
+    Item(0, 2, :withdrawn),  // Still subscribed when last seen, at 2 months.
+    Item(0, 5, :ended("card failed")),
+    Item(0, 9, :ended("canceled")),
+    Item(3, 12, :withdrawn),  // Already 3 months old when the records began.
+  ]
+
+  family = [Item(0, 7, :ended("canceled")), Item(0, 10, :withdrawn), Item(0, 12, :withdrawn)]
+
+  curve = Curve(basic)
+  for row in curve.rows {
+    Console.print("{row.counts.time}: {row.counts.at_risk} at risk, survival {row.survival.value}")
+  }
+
+  Console.print("{curve.median()}")  // 5
+  Console.print("{Curve(family).median()}")  // not reached
+
+  if curve.at(6)?.band is some(band) {
+    Console.print("{band.low.to_fixed(2)} to {band.high.to_fixed(2)}")  // 0.06 to 0.84
+  }
+
+  for kind, shares in survival.cumulative_shares(basic) {
+    if shares.at(12) is some(share) { Console.print("{kind}: {share.value}") }  // 0.5 and 0.25
+  }
+
+  groups = [Group { name: "basic", items: basic }, Group { name: "family", items: family }]
+  Console.print("p = {survival.compare(groups).p_value.to_fixed(2)}")  // p = 0.30
+}
+```
+
+demo/main.stet is a longer example that prints full tables. Build it with
+`stet build demo/main.stet -o tmp/demo`.
+
+## Describing your items
+- **Times are ages, not dates.** Count whole numbers of one unit from the start of each item's own
+  life. For fractions, choose a smaller unit.
+- **An item that hasn't ended is `:withdrawn`** at the age when it was last seen.
+- **An entry after 0 is late.** Use one when you'd never have heard of the item if it had ended by
+  that age.
+- **An item is at risk up to and including its exit,** from 0 or from just after a late entry. If
+  your late items can end on their first recorded day, give the day before as their entry.
+
+## The calls
+| Call | What it gives |
+|-|-|
+| `Item(entry, exit, outcome)` | An item. It fails with `InvalidItem` if a time is negative, the exit is before the entry, or a late item exits as it enters. |
+| `RiskTable(items)` | `rows`, with the `time`, `at_risk`, `ended`, `withdrawn` and `entered_late` for each exit or late entry. `at(time)` gives those for any moment, and `item.is_at_risk(time)` says who they are. |
+| `Curve(items, confidence)` | `rows`, each with those `counts` and the `survival` beyond its time. Every kind of ending counts. |
+| `curve.at(time)` | The chance of lasting beyond that time. |
+| `curve.median()` | `:reached(time)` for the first time that survival is one half or less, or `:not_reached`. `median_interval()` gives a `low` and a `high` for it. |
+| `cumulative_shares(items, confidence)` | A Map from each kind of ending to its Aalen-Johansen curve, with `rows` and `at(time)`: the chance of having ended that way by then. |
+| `compare(groups, kind)` | Each group's `observed` and `expected` endings, with the log-rank `chi_square`, `degrees_of_freedom` and `p_value`. |
+
+Each chance is an `Estimate`, with a `value`, a `standard_error` (Greenwood's, or for a share the
+delta method's) and a `band` (log-log, and pointwise). A value of 0 or 1 has no band. `confidence`
+is 0.95 if you leave it out. It has to be strictly between 0 and 1, so check one that comes from
+outside with `Confidence.of(x)`.
+
+Beyond the last exit, a curve's `at` returns none instead of guessing, unless survival has reached 0.
+
+`compare` counts every ending, unless you name a `kind`, and then it treats the others as
+withdrawals. It fails with `CannotCompare` if there are fewer than two groups, or if no ending says
+anything about them. A group that's never at risk beside another at an ending adds no degree of
+freedom. The p-value is the usual chi-square approximation, which is rough when endings are few.
+
+**With late entry, look at `at_risk`.** The curves are flat wherever nobody is at risk, and if all
+of a few early items end, survival is 0 from then on, however many enter later. To start from an age
+that you have enough data for, leave out the items that exit by then, and raise earlier entries to it.
+
+A million items take about half a second for a curve, or for a comparison of ten groups. A
+comparison's time grows with the square of the number of groups.
+
+## What's proved
+- Every number in a risk table, at any moment, is what counting the items one by one would give. No
+  exit or late entry is left out, and a curve has the same counts.
+- The counts reconcile. Each row's `at_risk` is the previous row's, less its endings and withdrawals,
+  plus its late entries. They start with the items that entered at 0, and end with none.
+- An item is at risk at the time of its exit, whether it ends or is withdrawn, and never afterward.
+- Survival never rises and stays between 0 and 1, rounding included.
+- The median is the first time that the curve's value is one half or less, and it's not reached
+  exactly when there's no such time.
+- A share never falls from one row to the next, and stays between 0 and 1. The code holds it there
+  against rounding.
+
+## What's only tested
+- The values of survival, the shares, their standard errors and bands, the median's interval and
+  the comparisons. The tests use the published results of a leukemia trial, plain textbook formulas
+  on generated items, and simulations that check that 95% bands hold the truth 95% of the time.
+- That rounding never puts the curve on the wrong side of one half. Near there, it's worked out as
+  an exact fraction.
+- That the shares and survival add up to 1 (apart from rounding), that a band holds its estimate,
+  and that the order of the items and groups doesn't matter.
+- That no call panics. Some indexes and conversions are checked at run time.

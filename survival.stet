@@ -11,18 +11,22 @@ import ./src/log_rank
 import ./src/risk
 import ./src/shares
 
+// `Item(entry, exit, outcome)` describes one thing that was watched.
 pub type Item = items.Item
 pub type Outcome = items.Outcome
 pub type InvalidItem = items.InvalidItem
 
+// `RiskTable(items)` counts the items at risk at every moment.
 pub type RiskTable = risk.RiskTable
 pub type Counts = risk.Counts
 
+// `Curve(items)` is their Kaplan-Meier curve, with its bands and its median.
 pub type Curve = curve.Curve
 pub type CurveRow = curve.CurveRow
 pub type Median = curve.Median
 pub type MedianInterval = curve.MedianInterval
 
+// Each chance comes with its standard error and its confidence band.
 pub type Estimate = estimate.Estimate
 pub type Band = estimate.Band
 pub type Confidence = estimate.Confidence
