@@ -1,0 +1,53 @@
+// The calls that users make, with each argument that they may leave out.
+
+import ./src/samples { Sketch, ended, items_of, treated, untreated }
+
+// The trial, with the treated patients' withdrawals recorded as a second kind of ending.
+fn trial_with_losses() -> List<Group> {
+  mixed =
+    treated().map(item => if item.outcome is :withdrawn { ended(item.exit, "lost") } else { item })
+  [Group { name: "6-MP", items: mixed }, Group { name: "placebo", items: untreated() }]
+}
+
+test "a comparison counts just the kind that it's given" {
+  groups = trial_with_losses()
+  expect compare(groups).groups.map(group => group.observed) == [21, 21]
+  expect compare(groups, "lost").groups.map(group => group.observed) == [12, 0]
+  expect compare(groups, "broke").groups.map(group => group.observed) == [9, 21]
+  expect compare(groups, "broke").chi_square.is_near(16.79, 0.005)
+}
+
+test "a kind is matched by its exact text" {
+  expect compare(trial_with_losses(), each("Broke", "broke ", "brok", "")) fails :no_evidence
+  expect cumulative_shares([ended(1, "canceled"), ended(2, "Canceled"), ended(3, "")]).keys()
+    == ["", "Canceled", "canceled"]
+}
+
+// Whether the band is the log-log one, for this critical value of the normal distribution.
+fn has_log_log_band(chance: Estimate, z: F64) -> Bool {
+  band = chance.band else return chance.value == 0.0 or chance.value == 1.0
+  center = (-chance.value.ln()).ln()
+  reach = z * chance.standard_error / (chance.value * chance.value.ln()).abs()
+  band.low.is_near((-(center + reach).exp()).exp(), 1e-12)
+    and band.high.is_near((-(center - reach).exp()).exp(), 1e-12)
+}
+
+test "every band is at the confidence that was asked for" (sketches: List<Sketch>) {
+  items = items_of(sketches)
+  for (confidence, z) in [(0.5, 0.6744897501960817), (0.99, 2.575829303548901)] {
+    expect Curve(items, confidence).rows.all(row => has_log_log_band(row.survival, z))
+    for _, share_curve in cumulative_shares(items, confidence) {
+      expect share_curve.rows.all(row => has_log_log_band(row.share, z))
+    }
+  }
+}
+
+test "the confidence is 95% if it's left out" {
+  items = trial_with_losses()[0].items
+  expect Curve(items).rows == Curve(items, 0.95).rows
+  expect cumulative_shares(items) == cumulative_shares(items, 0.95)
+}
+
+test "a confidence has to be strictly between 0 and 1" {
+  expect Confidence.of(each(0.0, 1.0, -0.5, 95.0, 0.0 / 0.0)) is none
+}
