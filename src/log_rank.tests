@@ -1,4 +1,6 @@
-import ./samples { Sketch, ended, items_of, treated, untreated, withdrawn }
+import random
+
+import ./samples { Sketch, draw_items, ended, items_of, treated, untreated, withdrawn }
 
 fn groups_of(lists: [List<Item>]) -> List<Group> {
   List.filled_by(lists.size, i => Group { name: "{i}", items: lists[i] })
@@ -101,4 +103,120 @@ test "three groups match the textbook's formula, in any order" (
   turned = compare(groups_of([lists[2].reversed(), lists[0], lists[1]]))
   expect turned.chi_square.is_near(comparison.chi_square, 1e-9)
   expect turned.degrees_of_freedom == comparison.degrees_of_freedom
+}
+
+// The expected values are from mpmath, by inverting the covariance matrix at 40 digits.
+test "five groups match a reference" {
+  late = [Item(4, 10, :ended("broke")), Item(4, 12, :ended("broke")), Item(8, 16, :ended("broke"))]
+  comparison = compare(groups_of([
+    treated(),
+    untreated(),
+    [ended(3), ended(9), withdrawn(14)],
+    late + [Item(8, 30, :withdrawn)],
+    [2, 5, 7, 7, 20, 26].map(week => ended(week)),
+  ]))
+
+  expect comparison.groups.map(group => group.observed) == [9, 21, 2, 3, 6]
+  expect comparison.groups.map(group => group.expected.to_fixed(9))
+    == ["21.054640511", "11.457996299", "1.578685570", "2.801903891", "4.106773729"]
+
+  expect comparison.chi_square.is_near(17.33012235274684, 1e-12)
+  expect comparison.degrees_of_freedom == 4
+  expect comparison.p_value.is_near(0.0016673099927363665, 1e-15)
+}
+
+// A plain log-rank test, which counts the items one by one and keeps the whole covariance matrix.
+type Model { observed: List<Int>, expected: List<F64>, covariance: List<List<F64>> }
+
+fn Model.new(lists: [List<Item>], kind: Str?) -> Model {
+  zeros = List.filled(lists.size, 0.0)
+  var observed = List.filled(lists.size, 0), expected = zeros
+  var covariance = List.filled(lists.size, zeros)
+  for time in 0..15 {
+    at_risk = lists.map(items => F64(items.count(item => item.is_at_risk(time))))
+    endings = lists.map(items => items.count(item => {
+      item.exit == time and item.outcome is :ended(own) and own == (kind else own)
+    }))
+
+    n = math.sum(at_risk)
+    d = F64(endings.sum())
+    if d == 0.0 { continue }
+
+    for i in 0..lists.size {
+      observed[i] += endings[i]
+      expected[i] += d * at_risk[i] / n
+      if n == d { continue }
+
+      for j in 0..lists.size {
+        same = if i == j { 1.0 } else { 0.0 }
+        covariance[i][j] += at_risk[i] / n * (same - at_risk[j] / n) * d * (n - d) / (n - 1.0)
+      }
+    }
+  }
+
+  Model { observed, expected, covariance }
+}
+
+// Returns the statistic and the matrix's rank. It builds a basis that's orthonormal under the
+// covariance, by Gram-Schmidt, and adds up the squares of the excess endings along it.
+fn Model.statistic(self) -> (F64, Int) {
+  size = @observed.size
+  var basis = List<List<F64>>()
+  for group in 0..size {
+    var direction = List.filled_by(size, i => if i == group { 1.0 } else { 0.0 })
+    for unit in basis {
+      overlap = @covariance_of(direction, unit)
+      for i in 0..size { direction[i] -= overlap * unit[i] }
+    }
+
+    variance = @covariance_of(direction, direction)
+    if variance > 1e-9 { basis.push(direction.map(x => x / variance.sqrt())) }
+  }
+
+  excess = List.filled_by(size, i => F64(@observed[i]) - @expected[i])
+  (math.sum_of(basis, unit => math.dot(unit, excess).powi(2)), basis.size)
+}
+
+fn Model.covariance_of(self, a: [F64], b: [F64]) -> F64 {
+  math.dot(a, @covariance.map(row => math.dot(row, b)))
+}
+
+fn expect_as_modeled(lists: [List<Item>], kind: Str?) {
+  model = Model(lists, kind)
+  (chi_square, rank) = model.statistic()
+  if rank == 0 {
+    expect compare(groups_of(lists), kind) fails :no_evidence
+    return
+  }
+
+  comparison = compare(groups_of(lists), kind)
+  expect comparison.groups.map(group => group.observed) == model.observed
+  for i, group in comparison.groups { expect group.expected.is_near(model.expected[i], 1e-11) }
+  expect comparison.chi_square.is_near(chi_square, 1e-9) and comparison.degrees_of_freedom == rank
+  expect comparison.p_value.is_near(chi_square_tail(chi_square, rank), 1e-7)
+}
+
+type GroupCount = Int where 2 <= it <= 8
+
+fn dealt_out(items: [Item], count: GroupCount) -> List<List<Item>> {
+  var lists = List.filled(count, List<Item>())
+  for i, item in items { lists[i % count].push(item) }
+  lists
+}
+
+test "any number of groups match a plain model" (sketches: List<Sketch>, count: GroupCount) {
+  lists = dealt_out(items_of(sketches), count)
+  expect_as_modeled(lists, none)
+  expect_as_modeled(lists, "broke")
+}
+
+test "groups of each size match a plain model, however sparse they are" {
+  var rng = random.new(1)
+  for count in 2..=8 {
+    for size in 1..=60 {
+      lists = dealt_out(draw_items(edit rng, size), count)
+      expect_as_modeled(lists, none)
+      expect_as_modeled(lists, "wore_out")
+    }
+  }
 }

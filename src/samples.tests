@@ -1,5 +1,7 @@
 // Items for the other tests.
 
+import random
+
 import ./items { Item, Outcome }
 
 pub fn ended(exit: Int, kind: Str = "broke") -> Item { Item(0, exit, :ended(kind)) }
@@ -20,6 +22,16 @@ pub fn items_of(sketches: [Sketch]) -> List<Item> {
       Item(0, sketch.stay, outcome)
     }
   })
+}
+
+// For tests that need more items than a generated list tends to have.
+pub fn draw_items(edit rng: random.Rng, size: Size) -> List<Item> {
+  items_of(List.filled_by(size, _ => Sketch {
+    is_late: rng.below(2) == 0,
+    entry: rng.below(7),
+    stay: rng.below(7),
+    fate: Fate.all[rng.below(Fate.all.size)],
+  }))
 }
 
 // Weeks of remission in the leukemia trial of Freireich and others (1963), whose results are in
