@@ -44,8 +44,11 @@ pub fn compare(groups: [Group], kind: Str? = none) -> Comparison fails CannotCom
   var links = List.filled_by(groups.size, later => List.filled(later, 0.0))
   for time in ending_times(tables) { add_time(tables, time, edit endings, edit links) }
 
-  excess = endings.map(group => F64(group.observed) - group.expected)
-  (chi_square, degrees_of_freedom) = statistic(excess, links)
+  // The statistic's rounding depends on the order of the groups, so their counts decide that order.
+  // Groups that tie have all the same numbers, and it doesn't matter which of them comes first.
+  order = tables.sorted_indexes((a, b) => a.rows < b.rows)
+  excess = order.map(i => F64(endings[i].observed) - endings[i].expected)
+  (chi_square, degrees_of_freedom) = statistic(excess, in_order(links, order))
   if degrees_of_freedom == 0 { fail :no_evidence }
 
   p_value = chi_square_tail(chi_square, degrees_of_freedom)
@@ -55,6 +58,13 @@ pub fn compare(groups: [Group], kind: Str? = none) -> Comparison fails CannotCom
 // For j < i, links[i][j] is minus the covariance of those two groups' endings, so it's never
 // negative. A group's variance is the sum of its links to all the others.
 type Links = List<List<F64>>
+
+// Returns the links as they'd be if the groups had been given in this order.
+fn in_order(links: Links, order: [Int]) -> Links {
+  List.filled_by(order.size, later => {
+    order[..later].map(other => links[max(order[later], other)][min(order[later], other)])
+  })
+}
 
 fn ending_times(tables: [RiskTable]) -> List<Int> {
   var times = tables.flat_map(table => table.rows.filter(row => row.ended > 0).map(row => row.time))
@@ -74,7 +84,9 @@ fn add_time(tables: [RiskTable], time: Int, edit endings: [GroupEndings], edit l
   for i, part in parts {
     endings[i].observed += counts[i].ended
     endings[i].expected += ended * part
-    for j, edit link in links[i] { link += variance * part * parts[j] }
+
+    // The two parts are multiplied first, so that a link rounds alike whichever group comes first.
+    for j, edit link in links[i] { link += variance * (part * parts[j]) }
   }
 }
 

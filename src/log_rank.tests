@@ -220,3 +220,41 @@ test "groups of each size match a plain model, however sparse they are" {
     }
   }
 }
+
+// Returns each order of the numbers from 0 up to a count.
+fn all_orders(count: Int) -> List<List<Int>> {
+  if count == 0 { return [List<Int>()] }
+
+  all_orders(count - 1).flat_map(shorter => {
+    List.filled_by(count, at => shorter[..at] + [count - 1] + shorter[at..])
+  })
+}
+
+// Each number has to be the same to its last digit.
+fn expect_same_in_every_order(lists: [List<Item>]) {
+  groups = groups_of(lists)
+  first = compare(groups) catch :no_evidence { none }
+  for order in all_orders(groups.size) {
+    reordered = order.map(i => Group { ..groups[i], items: groups[i].items.reversed() })
+    if first is some(comparison) {
+      expect compare(reordered)
+        == Comparison { ..comparison, groups: order.map(i => comparison.groups[i]) }
+    } else {
+      expect compare(reordered) fails :no_evidence
+    }
+  }
+}
+
+test "the order of the groups changes nothing, not even the rounding" {
+  var rng = random.new(2)
+  for count in 2..=5 {
+    for _ in 0..10 {
+      expect_same_in_every_order(dealt_out(draw_items(edit rng, 8 * count), count))
+    }
+  }
+}
+
+test "nor does it when groups are twins, or empty" (a: List<Sketch>, b: List<Sketch>) {
+  expect_same_in_every_order([items_of(a), items_of(b), items_of(a), treated()])
+  expect_same_in_every_order([items_of(a), items_of(b), [], treated()])
+}

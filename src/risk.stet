@@ -10,6 +10,8 @@ import ./items { Item }
 // leaves out those that entered late then.
 pub data Counts { time: Int, at_risk: Int, ended: Int, withdrawn: Int, entered_late: Int }
 
+Counts is Ordered
+
 // The number that are at risk just after this time.
 pub fn Counts.remaining(self) -> Int { @at_risk - @ended - @withdrawn + @entered_late }
 
