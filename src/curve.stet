@@ -1,7 +1,9 @@
 // The Kaplan-Meier estimate of survival.
 
+part proofs/curve
+
 import ./estimate { Confidence, Estimate, Estimator, usual_confidence }
-import ./half { on_true_side_of_half }
+import ./half { is_close_to, on_true_side_of_half }
 import ./items { Item }
 import ./risk { Counts, RiskTable }
 
@@ -20,6 +22,24 @@ pub type Curve { pub readonly rows: List<CurveRow> }
   }
   claim every row in @rows { 0.0 <= row.survival.value <= 1.0 }
 
+  // Each value follows from the one before it and the row's counts.
+  claim every i, row in @rows {
+    is_step(survival_before(@rows, i), row.survival.value, row.counts, i + 1)
+  }
+
+pub spec fn survival_before(rows: [CurveRow], index: Int) -> F64 {
+  if index == 0 { 1.0 } else { rows[index - 1].survival.value }
+}
+
+// Survival stays as it was if nothing ended. Otherwise it's multiplied by the part of those at risk
+// that didn't end.
+spec fn is_step(before: F64, after: F64, counts: Counts, row_count: Int) -> Bool {
+  if counts.ended == 0 { return after == before }
+
+  outlasting = F64(counts.at_risk - counts.ended) / F64(counts.at_risk)
+  is_close_to(after, before * outlasting, row_count)
+}
+
 pub type Median = reached(Int) | not_reached
 
 pub data MedianInterval { low: Median, high: Median }
@@ -36,6 +56,10 @@ Median is Shown {
 // Every kind of ending counts.
 pub fn Curve.new(items: [Item], confidence: Confidence = usual_confidence) -> Curve {
   claim result.rows.map(row => row.counts) == RiskTable(items).rows
+  claim every row in result.rows { row.counts.is_true_of(items) }
+  claim every item in items {
+    any row in result.rows { row.counts.time == item.exit }
+  }
 
   table = RiskTable(items)
   estimator = Estimator(confidence)
@@ -44,10 +68,14 @@ pub fn Curve.new(items: [Item], confidence: Confidence = usual_confidence) -> Cu
   for i, counts in table.rows {
     invariant 0.0 <= survival <= 1.0
     invariant every row in rows { survival <= row.survival.value <= 1.0 }
+    invariant rows.size == i and identical(survival, survival_before(rows, i))
+    invariant every j in 0..i { rows[j].counts == table.rows[j] }
+    invariant every j, row in rows {
+      is_step(survival_before(rows, j), row.survival.value, row.counts, j + 1)
+    }
 
     if counts.ended > 0 {
-      rounded = after_endings(survival, counts.at_risk, counts.ended)
-      survival = min(survival, on_true_side_of_half(rounded, table.rows[..=i]))
+      survival = after_last_row(survival, table.rows[..=i])
       relative_variance += greenwood_term(counts)
     }
 
@@ -60,6 +88,18 @@ pub fn Curve.new(items: [Item], confidence: Confidence = usual_confidence) -> Cu
 
 // Returns the chance of lasting beyond a time, or none if the items weren't watched for that long.
 pub fn Curve.at(self, time: Int) -> Estimate? {
+  claim (result is not none)
+    == (@rows.last() is some(last) and (time <= last.counts.time or last.survival.value == 0.0))
+
+  // It's that of the latest row that isn't after the time, or 1 if there's no such row.
+  claim if result is some(survival) {
+    if @rows.last_where(row => row.counts.time <= time) is some(row) {
+      identical(survival, row.survival)
+    } else {
+      survival == Estimate { value: 1.0, standard_error: 0.0 }
+    }
+  }
+
   if time > try @known_until() { return none }
 
   @after_rows(@rows.partition_point(row => row.counts.time <= time))
@@ -72,6 +112,39 @@ pub proof fn survival_never_rises(curve: Curve, earlier: Int, later: Int) {
   claim if curve.at(later) is some(after) {
     curve.at(earlier) is some(before) and 0.0 <= after.value <= before.value <= 1.0
   }
+}
+
+// Survival never falls unless an item ends. Withdrawals and late entries leave it as it was.
+pub proof fn survival_only_falls_at_endings(
+  items: [Item],
+  confidence: Confidence,
+  earlier: Int,
+  later: Int,
+) {
+  require earlier <= later
+  require not items.any(item => item.outcome is :ended(_) and earlier < item.exit <= later)
+
+  spec curve = Curve(items, confidence)
+
+  claim if curve.at(later) is some(after) {
+    curve.at(earlier) is some(before) and after.value == before.value
+  }
+
+  if curve.at(later) is not none { is_flat_between(curve, earlier, later) }
+}
+
+// No ending goes unnoticed. The limits leave out falls that could be lost in rounding.
+pub proof fn survival_falls_at_every_ending(curve: Curve, index: Int) {
+  require 0 <= index < min(curve.rows.size, 20_000_000)
+
+  spec row = curve.rows[index]
+  spec before = survival_before(curve.rows, index)
+
+  claim if 0 < row.counts.ended <= row.counts.at_risk <= 10_000_000 and before >= 1e-50 {
+    row.survival.value < before
+  }
+
+  claim if 0 < row.counts.ended == row.counts.at_risk { row.survival.value == 0.0 }
 }
 
 // Returns the first time when survival is one half or less.
@@ -120,13 +193,19 @@ internal fn Curve.known_until(self) -> Int? {
   if last.survival.value == 0.0 { Int.max_value() } else { last.counts.time }
 }
 
-fn after_endings(survival: F64, at_risk: Int, ended: Int) -> F64 {
-  require 0.0 <= survival <= 1.0, 0 < ended <= at_risk
+// `before` is survival just before the last of the rows.
+fn after_last_row(before: F64, rows: [Counts]) -> F64 {
+  proved require 0.0 <= before <= 1.0
+  proved require rows.last() is some(last) and 0 < last.ended <= last.at_risk
 
-  claim 0.0 <= result <= survival
+  claim 0.0 <= result <= before
+  claim is_step(before, result, rows[rows.size - 1], rows.size)
 
+  Counts { at_risk, ended, .. } = rows[rows.size - 1]
   prove 0.0 <= F64(at_risk - ended) <= F64(at_risk)
-  survival * (F64(at_risk - ended) / F64(at_risk))
+  rounded = before * (F64(at_risk - ended) / F64(at_risk))
+  prove 0.0 <= rounded <= before
+  min(before, on_true_side_of_half(rounded, rows))
 }
 
 // What one time's endings add to the variance of survival, divided by the square of survival.

@@ -10,7 +10,7 @@ import ./risk { Counts }
 // Takes the survival that floats gave for these rows, and corrects it if need be, so that it's at
 // most 0.5 exactly when the true product is.
 pub fn on_true_side_of_half(survival: F64, rows: [Counts]) -> F64 {
-  claim if survival >= 0.0 { result >= 0.0 }
+  claim if survival >= 0.0 { result >= 0.0 and is_close_to(result, survival, rows.size) }
 
   // Each row rounds twice, which near 0.5 adds up to half an epsilon. This allows twice that.
   if not survival.is_near(0.5, F64(rows.size) * F64.epsilon()) { return survival }
@@ -24,6 +24,14 @@ pub fn on_true_side_of_half(survival: F64, rows: [Counts]) -> F64 {
   } else {
     max(survival, just_over_half)
   }
+}
+
+// Whether a value is the same as a product of floats. If that's within rounding of one half, which
+// is 2.2e-16 for each row, the value may also be nearer to one half, or the next float over it.
+pub spec fn is_close_to(value: F64, product: F64, row_count: Int) -> Bool {
+  value == product
+    or ((product - 0.5).abs() <= F64(row_count) * F64.epsilon()
+      and (product <= value <= 0.5000000000000001 or 0.5 <= value <= product))
 }
 
 const just_over_half = 0.5 + F64.epsilon() / 2.0
