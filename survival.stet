@@ -50,5 +50,8 @@ pub type CannotCompare = log_rank.CannotCompare
 // Runs the log-rank test on two or more groups. With a kind, only those endings count, and an item
 // that ends in another way is at risk until then.
 pub fn compare(groups: [Group], kind: Str? = none) -> Comparison fails CannotCompare {
+  claim (fails :too_few_groups) == (groups.size < 2)
+  claim if succeeds { result.reports_on(groups, kind) }
+
   log_rank.compare(groups, kind)
 }

@@ -1,10 +1,12 @@
 // The log-rank test of whether groups end at different rates.
 
+part proofs/log_rank
+
 import math
 
 import ./distributions { chi_square_tail }
 import ./items { Item }
-import ./risk { RiskTable }
+import ./risk { RiskTable, is_rising }
 
 pub data Group { name: Text, items: List<Item> }
 
@@ -17,6 +19,18 @@ pub data Comparison {
   chi_square: F64,
   degrees_of_freedom: Int,
   p_value: F64,
+}
+
+// Whether each group has its own line, in order, with the number of its items' endings that count.
+pub spec fn Comparison.reports_on(self, groups: [Group], kind: Str?) -> Bool {
+  @groups.size == groups.size and every i, group in groups {
+    @groups[i].name == group.name
+      and @groups[i].observed == group.items.count(item => is_counted(item, kind))
+  }
+}
+
+spec fn is_counted(item: Item, kind: Str?) -> Bool {
+  item.outcome is :ended(own) and (kind is none or kind == own)
 }
 
 pub type CannotCompare = too_few_groups | no_evidence
@@ -33,16 +47,39 @@ CannotCompare is Shown {
 // With a kind, only those endings count, and an item that ends in another way is at risk until
 // then.
 pub fn compare(groups: [Group], kind: Str? = none) -> Comparison fails CannotCompare {
+  claim (fails :too_few_groups) == (groups.size < 2)
+  claim if succeeds { result.reports_on(groups, kind) }
+
   if groups.size < 2 { fail :too_few_groups }
 
-  tables = groups.map(group => match kind {
-    some(only) => RiskTable(group.items.map(item => item.counting_only(only)))
-    none => RiskTable(group.items)
-  })
+  tables = groups.map(group => counted_table(group.items, kind))
+  prove every i, group in groups { counts_endings(tables[i], group.items, kind) }
+  times = ending_times(tables)
 
   var endings = groups.map(group => GroupEndings { name: group.name, observed: 0, expected: 0.0 })
   var links = List.filled_by(groups.size, later => List.filled(later, 0.0))
-  for time in ending_times(tables) { add_time(tables, time, edit endings, edit links) }
+  for done, time in times {
+    invariant endings.size == groups.size
+    invariant every i, group in groups {
+      endings[i].name == group.name
+        and endings[i].observed == endings_among(group.items, kind, times[..done])
+    }
+
+    prove every i, group in groups {
+      endings_among(group.items, kind, times[..done + 1])
+        == endings_among(group.items, kind, times[..done]) + tables[i].at(time).ended
+    } by {
+      one_more_time(tables[i], group.items, kind, times, done)
+    }
+
+    add_time(tables, time, edit endings, edit links)
+  }
+
+  prove every i, group in groups {
+    endings_among(group.items, kind, times) == group.items.count(item => is_counted(item, kind))
+  } by {
+    no_ending_is_missed(tables[i], group.items, kind, times)
+  }
 
   // The statistic's rounding depends on the order of the groups, so their counts decide that order.
   // Groups that tie have all the same numbers, and it doesn't matter which of them comes first.
@@ -53,6 +90,15 @@ pub fn compare(groups: [Group], kind: Str? = none) -> Comparison fails CannotCom
 
   p_value = chi_square_tail(chi_square, degrees_of_freedom)
   Comparison { groups: endings, chi_square, degrees_of_freedom, p_value }
+}
+
+fn counted_table(items: [Item], kind: Str?) -> RiskTable {
+  claim counts_endings(result, items, kind)
+
+  match kind {
+    some(only) => RiskTable(items.map(item => item.counting_only(only)))
+    none => RiskTable(items)
+  }
 }
 
 // For j < i, links[i][j] is minus the covariance of those two groups' endings, so it's never
@@ -67,6 +113,9 @@ fn in_order(links: Links, order: [Int]) -> Links {
 }
 
 fn ending_times(tables: [RiskTable]) -> List<Int> {
+  claim is_rising(result)
+  claim every table in tables { has_ending_times(result, table) }
+
   var times = tables.flat_map(table => table.rows.filter(row => row.ended > 0).map(row => row.time))
   times.sort()
   times.dedup()
@@ -75,6 +124,14 @@ fn ending_times(tables: [RiskTable]) -> List<Int> {
 
 // If the groups are alike, a time's endings are a random draw from all the items at risk.
 fn add_time(tables: [RiskTable], time: Int, edit endings: [GroupEndings], edit links: Links) {
+  proved require endings.size == tables.size
+
+  claim endings.size == tables.size
+  claim every i, table in tables {
+    endings[i].name == (old endings)[i].name
+      and endings[i].observed == (old endings)[i].observed + table.at(time).ended
+  }
+
   counts = tables.map(table => table.at(time))
   at_risk = F64(counts.sum(group => group.at_risk))
   ended = F64(counts.sum(group => group.ended))
@@ -82,6 +139,13 @@ fn add_time(tables: [RiskTable], time: Int, edit endings: [GroupEndings], edit l
   parts = counts.map(group => F64(group.at_risk) / at_risk)
 
   for i, part in parts {
+    invariant endings.size == tables.size
+    invariant every k in 0..tables.size {
+      endings[k].name == (old endings)[k].name
+        and endings[k].observed
+          == (old endings)[k].observed + if k < i { counts[k].ended } else { 0 }
+    }
+
     endings[i].observed += counts[i].ended
     endings[i].expected += ended * part
 

@@ -2,7 +2,7 @@
 
 part of risk
 
-spec fn is_rising(times: [Int]) -> Bool {
+pub spec fn is_rising(times: [Int]) -> Bool {
   every j in 0..times.size {
     every i in 0..j { times[i] < times[j] }
   }
