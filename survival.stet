@@ -39,6 +39,8 @@ pub fn cumulative_shares(
   items: [Item],
   confidence: Confidence = estimate.usual_confidence,
 ) -> Map<Text, ShareCurve> {
+  claim shares.are_shares_of(result, items)
+
   shares.cumulative_shares(items, confidence)
 }
 

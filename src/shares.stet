@@ -3,6 +3,8 @@
 // An item that has ended in one way can't go on to end in another. So a share is smaller than what
 // you'd get from a Curve that treats the other kinds of ending as withdrawals.
 
+part proofs/shares
+
 import ./curve { Curve }
 import ./estimate { Confidence, Estimate, Estimator, usual_confidence }
 import ./items { Item }
@@ -12,41 +14,141 @@ pub data ShareRow { time: Int, at_risk: Int, ended: Int, share: Estimate }
 
 // One kind's cumulative share. It has a row for each time when an item ended in that way.
 pub type ShareCurve { pub readonly rows: List<ShareRow>, known_until: Int }
+  claim every j in 0..@rows.size {
+    every i in 0..j { @rows[i].time < @rows[j].time }
+  }
+
   // A share never falls.
   claim every j in 0..@rows.size {
     every i in 0..j { @rows[i].share.value <= @rows[j].share.value }
   }
   claim every row in @rows { 0.0 <= row.share.value <= 1.0 }
 
+// Whether each kind of ending that the items have has its curve, and no other kind has.
+pub spec fn are_shares_of(shares: Map<Text, ShareCurve>, items: [Item]) -> Bool {
+  (every item in items {
+    if item.outcome is :ended(kind) { shares.has(kind) }
+  }) and every kind, curve in shares { not curve.rows.is_empty() and curve.is_true_of(items, kind) }
+}
+
+// Whether the rows are at just the times of this kind's endings, and their numbers are what
+// counting the items one by one would give.
+pub spec fn ShareCurve.is_true_of(self, items: [Item], kind: Str) -> Bool {
+  (every row in @rows {
+    row.ended > 0
+      and row.ended == items.count(item => ends_as(item, kind) and item.exit == row.time)
+      and row.at_risk == items.count(item => item.is_at_risk(row.time))
+  })
+    and every item in items {
+      not ends_as(item, kind) or any row in @rows { row.time == item.exit }
+    }
+}
+
+spec fn ends_as(item: Item, kind: Str) -> Bool { item.outcome is :ended(own) and own == kind }
+
 // Returns a curve for each kind of ending that the items have, in the order of the kinds' names.
 pub fn cumulative_shares(
   items: [Item],
   confidence: Confidence = usual_confidence,
 ) -> Map<Text, ShareCurve> {
-  var times_by_kind = Map<Text, List<Int>>()
-  for item in items {
-    if item.outcome is :ended(kind) { times_by_kind.get_or_insert(kind, []).push(item.exit) }
+  claim are_shares_of(result, items)
+  claim every _, share_curve in result {
+    Curve(items, confidence).known_until() == share_curve.known_until
   }
 
+  times_by_kind = ending_times_by_kind(items)
   curve = Curve(items, confidence)
   estimator = Estimator(confidence)
   ended_so_far = running_endings(curve)
-  Map.of(times_by_kind.keys().sorted(), kind => {
-    (kind, share_curve(times_by_kind[kind].sorted(), curve, ended_so_far, estimator))
-  })
+  kinds = times_by_kind.keys().sorted()
+
+  var by_kind = Map<Text, ShareCurve>()
+  for done, kind in kinds {
+    invariant every earlier in kinds[..done] { by_kind.has(earlier) }
+    invariant every earlier, shares in by_kind {
+      not shares.rows.is_empty()
+        and shares.is_true_of(items, earlier)
+        and curve.known_until() == shares.known_until
+    }
+
+    times = times_by_kind[kind].sorted()
+    prove are_ending_times(times, items, kind)
+    proof are_in_curve(times, items, kind, curve)
+    shares = share_curve(times, curve, ended_so_far, estimator)
+    proof counts_are_true(shares, times, items, kind, curve)
+    by_kind[kind] = shares
+  }
+
+  by_kind
 }
 
 // Returns the chance of having ended in this way by a time, or none if the items weren't watched
 // for that long.
 pub fn ShareCurve.at(self, time: Int) -> Estimate? {
+  claim (result is none) == (time > @known_until)
+
+  // It's that of the latest row that isn't after the time, or 0 if there's no such row.
+  claim if result is some(share) {
+    if @rows.last_where(row => row.time <= time) is some(row) {
+      identical(share, row.share)
+    } else {
+      share == Estimate { value: 0.0, standard_error: 0.0 }
+    }
+  }
+
   if time > @known_until { return none }
 
   passed = @rows.partition_point(row => row.time <= time)
   if passed == 0 { Estimate { value: 0.0, standard_error: 0.0 } } else { @rows[passed - 1].share }
 }
 
+// A share never falls from any time to a later one, whether or not they have rows.
+pub proof fn share_never_falls(curve: ShareCurve, earlier: Int, later: Int) {
+  require earlier <= later
+
+  claim if curve.at(later) is some(after) {
+    curve.at(earlier) is some(before) and 0.0 <= before.value <= after.value <= 1.0
+  }
+}
+
+// A share is known for just as long as survival is.
+pub proof fn share_is_known_with_survival(items: [Item], confidence: Confidence, time: Int) {
+  claim if cumulative_shares(items, confidence) returns by_kind
+      and Curve(items, confidence) returns curve {
+    every _, shares in by_kind { (shares.at(time) is none) == (curve.at(time) is none) }
+  }
+}
+
+fn ending_times_by_kind(items: [Item]) -> Map<Text, List<Int>> {
+  claim every item in items {
+    if item.outcome is :ended(kind) { result.has(kind) }
+  }
+
+  claim every kind, times in result {
+    not times.is_empty() and are_ending_times(times, items, kind)
+  }
+
+  var times_by_kind = Map<Text, List<Int>>()
+  for done, item in items {
+    invariant every earlier in items[..done] {
+      if earlier.outcome is :ended(kind) { times_by_kind.has(kind) }
+    }
+
+    invariant every kind, times in times_by_kind {
+      not times.is_empty()
+        and times == items[..done].filter(each => ends_as(each, kind)).map(each => each.exit)
+    }
+
+    if item.outcome is :ended(kind) { times_by_kind.get_or_insert(kind, []).push(item.exit) }
+  }
+
+  times_by_kind
+}
+
 // For each of the curve's rows, the endings of all kinds up to and including it.
 fn running_endings(curve: Curve) -> List<Int> {
+  claim result.size == curve.rows.size
+
   var totals = List<Int>(), total = 0
   for row in curve.rows {
     total += row.counts.ended
@@ -63,14 +165,28 @@ fn share_curve(
   ended_so_far: [Int],
   estimator: Estimator,
 ) -> ShareCurve {
+  proved require times.is_sorted() and every time in times { has_row(curve, time) }
+
+  claim tallies(result.rows, times, curve)
+  claim curve.known_until() == result.known_until
+
+  runs = times.chunks_by(time => time)
+  proof runs_of_sorted(times)
+
   var rows = List<ShareRow>(), running = Running {}, share = 0.0, own_endings = 0
-  for tied in times.chunks_by(time => time) {
+  for done, tied in runs {
+    invariant rows.size == done
+    invariant every j in 0..done {
+      rows[j].time == runs[j][0] and rows[j].ended == runs[j].size and has_at_risk(curve, rows[j])
+    }
+
     invariant 0.0 <= share <= 1.0
     invariant every row in rows { 0.0 <= row.share.value <= share }
 
     time = tied[0]
     index = curve.rows.partition_point(row => row.counts.time < time)
     at_risk = curve.rows[index].counts.at_risk
+    prove curve.rows[index].counts.time == time
     own_endings += tied.size
 
     if own_endings == ended_so_far[index] {

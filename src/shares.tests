@@ -113,3 +113,7 @@ test "shares and their variances match the textbook's sums" (sketches: List<Sket
     }
   }
 }
+
+test "kinds come in the order of their names" (sketches: List<Sketch>) {
+  expect cumulative_shares(items_of(sketches)).keys().is_sorted()
+}
