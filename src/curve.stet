@@ -2,6 +2,8 @@
 
 part proofs/curve
 
+must not panic
+
 import ./estimate { Confidence, Estimate, Estimator, usual_confidence }
 import ./half { is_close_to, on_true_side_of_half }
 import ./items { Item }
@@ -196,7 +198,8 @@ internal fn Curve.known_until(self) -> Int? {
 // `before` is survival just before the last of the rows.
 fn after_last_row(before: F64, rows: [Counts]) -> F64 {
   proved require 0.0 <= before <= 1.0
-  proved require rows.last() is some(last) and 0 < last.ended <= last.at_risk
+  proved require rows.last() is some(last) and last.ended > 0
+  proved require every row in rows { row.ended <= row.at_risk }
 
   claim 0.0 <= result <= before
   claim is_step(before, result, rows[rows.size - 1], rows.size)

@@ -10,6 +10,8 @@ import ./risk { Counts }
 // Takes the survival that floats gave for these rows, and corrects it if need be, so that it's at
 // most 0.5 exactly when the true product is.
 pub fn on_true_side_of_half(survival: F64, rows: [Counts]) -> F64 {
+  proved require every row in rows { row.ended <= row.at_risk }
+
   claim if survival >= 0.0 { result >= 0.0 and is_close_to(result, survival, rows.size) }
 
   // Each row rounds twice, which near 0.5 adds up to half an epsilon. This allows twice that.
@@ -38,9 +40,13 @@ const just_over_half = 0.5 + F64.epsilon() / 2.0
 
 // Returns survival as a numerator and a denominator.
 fn exact_survival(rows: [Counts]) -> (Nat, Nat) {
+  proved require every row in rows { row.ended <= row.at_risk }
+
   // One row's survivors are often the next row's number at risk, so most factors cancel.
   var powers = Map<Int, Int>()
-  for row in rows {
+  for done, row in rows {
+    invariant every count, power in powers { count >= 0 and -done <= power <= done }
+
     powers.get_or_insert(row.at_risk - row.ended, 0) += 1
     powers.get_or_insert(row.at_risk, 0) -= 1
   }

@@ -2,13 +2,15 @@
 
 part proofs/risk
 
+must not panic
+
 import sorted/numbers { sort_ints }
 
 import ./items { Item }
 
 // What happened at one time. `at_risk` includes the items that ended or were withdrawn then, and
 // leaves out those that entered late then.
-pub data Counts { time: Int, at_risk: Int, ended: Int, withdrawn: Int, entered_late: Int }
+pub data Counts { time: Int, at_risk: Size, ended: Size, withdrawn: Size, entered_late: Size }
 
 Counts is Ordered
 

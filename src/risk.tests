@@ -50,3 +50,8 @@ test "the counts match a roll call at every moment" (sketches: List<Sketch>) {
 
   expect table.rows == rows
 }
+
+test "any counts that a caller can build have a number remaining" (counts: Counts) {
+  expect counts.remaining() + counts.ended + counts.withdrawn
+    == counts.at_risk + counts.entered_late
+}

@@ -5,6 +5,8 @@
 
 part proofs/shares
 
+must not panic
+
 import ./curve { Curve }
 import ./estimate { Confidence, Estimate, Estimator, usual_confidence }
 import ./items { Item }
@@ -146,10 +148,10 @@ fn ending_times_by_kind(items: [Item]) -> Map<Text, List<Int>> {
 }
 
 // For each of the curve's rows, the endings of all kinds up to and including it.
-fn running_endings(curve: Curve) -> List<Int> {
+fn running_endings(curve: Curve) -> List<i128> {
   claim result.size == curve.rows.size
 
-  var totals = List<Int>(), total = 0
+  var totals = List<i128>(), total = i128(0)
   for row in curve.rows {
     total += row.counts.ended
     totals.push(total)
@@ -162,10 +164,13 @@ fn running_endings(curve: Curve) -> List<Int> {
 fn share_curve(
   times: [Int],
   curve: Curve,
-  ended_so_far: [Int],
+  ended_so_far: [i128],
   estimator: Estimator,
 ) -> ShareCurve {
-  proved require times.is_sorted() and every time in times { has_row(curve, time) }
+  proved require ended_so_far.size == curve.rows.size
+  proved require not times.is_empty()
+    and times.is_sorted()
+    and every time in times { has_row(curve, time) }
 
   claim tallies(result.rows, times, curve)
   claim curve.known_until() == result.known_until
@@ -173,7 +178,7 @@ fn share_curve(
   runs = times.chunks_by(time => time)
   proof runs_of_sorted(times)
 
-  var rows = List<ShareRow>(), running = Running {}, share = 0.0, own_endings = 0
+  var rows = List<ShareRow>(), running = Running {}, share = 0.0, own_endings = i128(0)
   for done, tied in runs {
     invariant rows.size == done
     invariant every j in 0..done {
@@ -206,10 +211,7 @@ fn share_curve(
     })
   }
 
-  ShareCurve {
-    rows,
-    known_until: curve.known_until() else panic("a curve with an ending has a row"),
-  }
+  ShareCurve { rows, known_until: curve.known_until() else never }
 }
 
 // A share and its variance, by the delta method. `coupling` is the share's covariance with
