@@ -4,6 +4,8 @@
 
 pub module
 
+must only panic explicitly
+
 import ./src/curve
 import ./src/estimate
 import ./src/items

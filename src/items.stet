@@ -1,5 +1,7 @@
 // One thing that was watched, and when it was at risk of ending.
 
+must not panic
+
 // An ending names its kind, such as "canceled". An item is withdrawn if it was still going when it
 // was last seen, whether it was lost from view or is going to this day.
 pub type Outcome = ended(Text) | withdrawn

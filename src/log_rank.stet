@@ -47,6 +47,7 @@ CannotCompare is Shown {
 // With a kind, only those endings count, and an item that ends in another way is at risk until
 // then.
 pub fn compare(groups: [Group], kind: Str? = none) -> Comparison fails CannotCompare {
+  claim never panics except [statistic_is_not_a_number]
   claim (fails :too_few_groups) == (groups.size < 2)
   claim if succeeds { result.reports_on(groups, kind) }
 
@@ -59,7 +60,7 @@ pub fn compare(groups: [Group], kind: Str? = none) -> Comparison fails CannotCom
   var endings = groups.map(group => GroupEndings { name: group.name, observed: 0, expected: 0.0 })
   var links = List.filled_by(groups.size, later => List.filled(later, 0.0))
   for done, time in times {
-    invariant endings.size == groups.size
+    invariant endings.size == groups.size and is_triangle(links, groups.size)
     invariant every i, group in groups {
       endings[i].name == group.name
         and endings[i].observed == endings_among(group.items, kind, times[..done])
@@ -87,10 +88,15 @@ pub fn compare(groups: [Group], kind: Str? = none) -> Comparison fails CannotCom
   excess = order.map(i => F64(endings[i].observed) - endings[i].expected)
   (chi_square, degrees_of_freedom) = statistic(excess, in_order(links, order))
   if degrees_of_freedom == 0 { fail :no_evidence }
+  if not (chi_square >= 0.0) { statistic_is_not_a_number() }
 
   p_value = chi_square_tail(chi_square, degrees_of_freedom)
   Comparison { groups: endings, chi_square, degrees_of_freedom, p_value }
 }
+
+// The statistic is a sum of squares over positive pivots, so only floats that overflowed could lead
+// here. The counts are far too small for that, but it isn't proved.
+fn statistic_is_not_a_number() -> never { panic("the log-rank statistic isn't a number") }
 
 fn counted_table(items: [Item], kind: Str?) -> RiskTable {
   claim counts_endings(result, items, kind)
@@ -107,6 +113,11 @@ type Links = List<List<F64>>
 
 // Returns the links as they'd be if the groups had been given in this order.
 fn in_order(links: Links, order: [Int]) -> Links {
+  proved require is_triangle(links, order.size) and order.all_distinct(i => i)
+  proved require every i in order { 0 <= i < order.size }
+
+  claim is_triangle(result, order.size)
+
   List.filled_by(order.size, later => {
     order[..later].map(other => links[max(order[later], other)][min(order[later], other)])
   })
@@ -124,22 +135,25 @@ fn ending_times(tables: [RiskTable]) -> List<Int> {
 
 // If the groups are alike, a time's endings are a random draw from all the items at risk.
 fn add_time(tables: [RiskTable], time: Int, edit endings: [GroupEndings], edit links: Links) {
-  proved require endings.size == tables.size
+  proved require endings.size == tables.size and is_triangle(links, tables.size)
+  proved require every i, table in tables {
+    0 <= endings[i].observed + table.at(time).ended <= Int.max_value()
+  }
 
-  claim endings.size == tables.size
+  claim endings.size == tables.size and is_triangle(links, tables.size)
   claim every i, table in tables {
     endings[i].name == (old endings)[i].name
       and endings[i].observed == (old endings)[i].observed + table.at(time).ended
   }
 
   counts = tables.map(table => table.at(time))
-  at_risk = F64(counts.sum(group => group.at_risk))
-  ended = F64(counts.sum(group => group.ended))
+  at_risk = F64(counts.sum(group => i128(group.at_risk)))
+  ended = F64(counts.sum(group => i128(group.ended)))
   variance = if at_risk > 1.0 { ended * (at_risk - ended) / (at_risk - 1.0) } else { 0.0 }
   parts = counts.map(group => F64(group.at_risk) / at_risk)
 
   for i, part in parts {
-    invariant endings.size == tables.size
+    invariant endings.size == tables.size and is_triangle(links, tables.size)
     invariant every k in 0..tables.size {
       endings[k].name == (old endings)[k].name
         and endings[k].observed
@@ -158,8 +172,14 @@ fn add_time(tables: [RiskTable], time: Int, edit endings: [GroupEndings], edit l
 // at a time. Links are only ever added to, so a pivot is 0 exactly when its group has nothing left
 // to be compared with, and no tolerance is needed to find the rank.
 fn statistic(take excess: List<F64>, take links: Links) -> (F64, Int) {
+  proved require is_triangle(links, excess.size)
+
+  claim result.1 >= 0
+
   var chi_square = 0.0, degrees_of_freedom = 0
   for last in reverse 0..excess.size {
+    invariant is_triangle(links, excess.size)
+
     own = copy links[last]
     pivot = math.sum(own)
     if pivot == 0.0 { continue }
@@ -167,6 +187,8 @@ fn statistic(take excess: List<F64>, take links: Links) -> (F64, Int) {
     chi_square += excess[last].powi(2) / pivot
     degrees_of_freedom += 1
     for i, weight in own {
+      invariant is_triangle(links, excess.size)
+
       excess[i] += excess[last] * weight / pivot
       for j, edit link in links[i] { link += weight * own[j] / pivot }
     }

@@ -258,3 +258,16 @@ test "nor does it when groups are twins, or empty" (a: List<Sketch>, b: List<Ske
   expect_same_in_every_order([items_of(a), items_of(b), items_of(a), treated()])
   expect_same_in_every_order([items_of(a), items_of(b), [], treated()])
 }
+
+// Each group is only ever at risk beside its neighbors, and each pair's evidence is independent.
+test "a long chain of lopsided groups has a statistic that's a number" {
+  var lists = List.filled(120, List<Item>())
+  for time in 1..lists.size {
+    lists[time - 1].push(Item(time - 1, time, :ended("broke")))
+    lists[time].grow_by(999, Item(time - 1, time, :withdrawn))
+  }
+
+  comparison = compare(groups_of(lists))
+  expect comparison.chi_square.is_near(119.0 * 999.0, 1e-6) and comparison.p_value == 0.0
+  expect comparison.degrees_of_freedom == 119
+}

@@ -1,4 +1,4 @@
-// Why a comparison counts each ending once.
+// Why a comparison counts each ending once, and its indexes are in range.
 
 part of log_rank
 
@@ -10,6 +10,10 @@ spec fn counts_endings(table: RiskTable, items: [Item], kind: Str?) -> Bool {
     and every item in items {
       any row in table.rows { row.time == item.exit }
     }
+}
+
+spec fn is_triangle(links: Links, size: Int) -> Bool {
+  links.size == size and every i, row in links { row.size == i }
 }
 
 spec fn has_ending_times(times: [Int], table: RiskTable) -> Bool {
