@@ -7,7 +7,7 @@ must not panic
 import ./estimate { Confidence, Estimate, Estimator, usual_confidence }
 import ./half { is_close_to, on_true_side_of_half }
 import ./items { Item }
-import ./risk { Counts, RiskTable }
+import ./risk { Counts, RiskTable, table_ignores_order }
 
 // `survival` is the chance of lasting beyond the row's time, so it includes that time's endings.
 pub data CurveRow { counts: Counts, survival: Estimate }
@@ -63,7 +63,13 @@ pub fn Curve.new(items: [Item], confidence: Confidence = usual_confidence) -> Cu
     any row in result.rows { row.counts.time == item.exit }
   }
 
-  table = RiskTable(items)
+  Curve.of_table(RiskTable(items), confidence)
+}
+
+// It sees only the counts, so the order of the items can't reach it.
+fn Curve.of_table(table: RiskTable, confidence: Confidence) -> Curve {
+  claim result.rows.map(row => row.counts) == table.rows
+
   estimator = Estimator(confidence)
 
   var rows = List<CurveRow>(), survival = 1.0, relative_variance = 0.0
@@ -147,6 +153,15 @@ pub proof fn survival_falls_at_every_ending(curve: Curve, index: Int) {
   }
 
   claim if 0 < row.counts.ended == row.counts.at_risk { row.survival.value == 0.0 }
+}
+
+// The order of the items doesn't matter, even to the rounding.
+pub proof fn curve_ignores_order(items: [Item], shuffled: [Item], confidence: Confidence) {
+  require is_permutation(items, shuffled)
+
+  claim identical(Curve(items, confidence), Curve(shuffled, confidence))
+
+  table_ignores_order(items, shuffled)
 }
 
 // Returns the first time when survival is one half or less.

@@ -46,6 +46,10 @@ spec fn late_entries_at(items: [Item], time: Int) -> Int {
   items.count(item => item.entry > 0 and item.entry == time)
 }
 
+spec fn is_event_time(time: Int, items: [Item]) -> Bool {
+  any item in items { item.exit == time or (item.entry > 0 and item.entry == time) }
+}
+
 pub fn RiskTable.new(items: [Item]) -> RiskTable {
   spec table = result.rows
 
@@ -59,6 +63,9 @@ pub fn RiskTable.new(items: [Item]) -> RiskTable {
   claim every item in items {
     item.entry == 0 or any row in table { row.time == item.entry }
   }
+
+  // Nor is there a row for any other time.
+  claim every row in table { is_event_time(row.time, items) }
 
   // The counts reconcile, from the items that were there at the start until none is left.
   claim if table.first() is some(row) { row.at_risk == items.count(item => item.entry == 0) }
@@ -126,6 +133,15 @@ pub proof fn every_moment_is_counted(items: [Item], time: Int) {
   between_rows(items, RiskTable(items), time)
 }
 
+// The order of the items doesn't matter.
+pub proof fn table_ignores_order(items: [Item], shuffled: [Item]) {
+  require is_permutation(items, shuffled)
+
+  claim RiskTable(items).rows == RiskTable(shuffled).rows
+
+  same_rows(items, shuffled, RiskTable(items), RiskTable(shuffled))
+}
+
 fn ending_times(items: [Item]) -> List<Int> {
   claim every time: Int {
     result.count(each => each == time) == endings_at(items, time)
@@ -153,6 +169,7 @@ fn late_entry_times(items: [Item]) -> List<Int> {
 // Returns each time when an item exits or enters late, in rising order.
 fn event_times(items: [Item]) -> List<Int> {
   claim are_event_times(result, items)
+  claim every time in result { is_event_time(time, items) }
 
   var times =
     items.map(item => item.exit) + items.filter(item => item.entry > 0).map(item => item.entry)

@@ -69,3 +69,24 @@ proof fn between_rows(items: [Item], table: RiskTable, time: Int) {
     }
   }
 }
+
+spec fn is_table_of(table: RiskTable, items: [Item]) -> Bool {
+  (every row in table.rows { row.is_true_of(items) and is_event_time(row.time, items) })
+    and are_event_times(table.rows.map(row => row.time), items)
+}
+
+proof fn same_rows(items: [Item], shuffled: [Item], a: RiskTable, b: RiskTable) {
+  require is_permutation(items, shuffled), is_table_of(a, items), is_table_of(b, shuffled)
+
+  claim a.rows == b.rows
+
+  spec a_times = a.rows.map(row => row.time)
+  spec b_times = b.rows.map(row => row.time)
+  prove every time in a_times { is_event_time(time, shuffled) }
+  prove every time in b_times { is_event_time(time, items) }
+  prove every time in a_times { b_times.has(time) }
+  prove every time in b_times { a_times.has(time) }
+  same_members_sorted(a_times, b_times, (x, y) => x < y)
+  prove a_times == b_times
+  prove every i, row in a.rows { row.time == b.rows[i].time and row == b.rows[i] }
+}
