@@ -110,6 +110,11 @@ test "a curve that misses one half by less than a float can show is on its true 
   expect Curve(stepping_by(under)).median() == :reached(6)
 }
 
+test "a curve whose factors repeat can land on exactly one half" {
+  curve = Curve(stepping_by([(5, 6), (5, 6), (9, 10), (9, 10), (8, 9)]))
+  expect curve.median() == :reached(5) and curve.at(5)?.value == 0.5
+}
+
 test "the median is the one that whole numbers give" (sketches: List<Sketch>) {
   items = items_of(sketches)
 
