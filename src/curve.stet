@@ -186,9 +186,24 @@ pub proof fn median_agrees_with_lookups(curve: Curve, time: Int) {
 // edges are one half or less. A curve that drops to 0 has no band there, so that drop can start the
 // interval but can't end it.
 pub fn Curve.median_interval(self) -> MedianInterval {
+  claim @is_first_time(result.low, survival => match survival.band {
+    some(band) => band.low <= 0.5
+    none => survival.value <= 0.5
+  })
+
+  claim @is_first_time(result.high, survival => (survival.band?.high else 1.0) <= 0.5)
+
   MedianInterval {
     low: @first_time(survival => (survival.band?.low else survival.value) <= 0.5),
     high: @first_time(survival => survival.band is some(band) and band.high <= 0.5),
+  }
+}
+
+spec fn Curve.is_first_time(self, first: Median, has_fallen: fn(Estimate) -> Bool) -> Bool {
+  match first {
+    :not_reached => not @rows.any(row => has_fallen(row.survival))
+    :reached(time) => @rows.any(row => row.counts.time == time and has_fallen(row.survival))
+      and not @rows.any(row => row.counts.time < time and has_fallen(row.survival))
   }
 }
 
