@@ -51,3 +51,41 @@ test "the confidence is 95% if it's left out" {
 test "a confidence has to be strictly between 0 and 1" {
   expect Confidence.of(each(0.0, 1.0, -0.5, 95.0, 0.0 / 0.0)) is none
 }
+
+fn is_sound(chance: Estimate) -> Bool {
+  0.0 <= chance.standard_error <= 1.0 and match chance.band {
+    some(band) => 0.0 <= band.low <= chance.value <= band.high <= 1.0
+    none => chance.value == 0.0 or chance.value == 1.0
+  }
+}
+
+test "estimates stay sound at any confidence, as survival falls past the smallest float" {
+  confidence = Confidence.of(each(5e-324, 0.95, 1.0 - F64.epsilon() / 2.0)) else panic("is valid")
+  var items = List<Item>()
+  for time in 1..=800 {
+    for outcome in [Outcome.ended("broke"), :ended("lost"), :withdrawn] {
+      items.push(Item(time - 1, time, outcome))
+    }
+  }
+
+  curve = Curve(items, confidence)
+  expect curve.rows.all(row => is_sound(row.survival)) and curve.at(800)?.value == 0.0
+  for _, share_curve in cumulative_shares(items, confidence) {
+    expect share_curve.rows.all(row => is_sound(row.share))
+    expect share_curve.at(800) is some(share) and share.value.is_near(0.5, 1e-12)
+  }
+}
+
+test "only the order of the times matters, even if they're the largest" {
+  groups = trial_with_losses()
+  offset = Int.max_value() - 35
+  moved = groups.map(group => Group {
+    ..group,
+    items: group.items.map(item => Item(offset, offset + item.exit, item.outcome)),
+  })
+
+  expect compare(moved) == compare(groups)
+  expect Curve(moved[1].items).median() == :reached(offset + 8)
+  expect cumulative_shares(moved[0].items)["lost"].at(Int.max_value())
+    == cumulative_shares(groups[0].items)["lost"].at(35)
+}

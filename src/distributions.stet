@@ -18,11 +18,11 @@ pub fn normal_critical_value(confidence: F64) -> F64 {
 pub fn chi_square_tail(statistic: F64, degrees_of_freedom: Int) -> F64 {
   require statistic >= 0.0, degrees_of_freedom >= 1
 
-  if statistic == 0.0 { return 1.0 }
+  x = statistic / 2.0
+  if x == 0.0 { return 1.0 }
 
   // Every two degrees of freedom add a term. Its factors could overflow, so it's worked out in
   // logs.
-  x = statistic / 2.0
   is_odd = degrees_of_freedom % 2 == 1
   var tail = if is_odd { x.sqrt().erfc() } else { 0.0 }
   for term in 0..degrees_of_freedom / 2 {

@@ -1,4 +1,5 @@
 test "critical values match the normal table" {
+  expect normal_critical_value(1e-6).is_near(1.2533141373158283e-6, 1e-15)
   expect normal_critical_value(0.5).is_near(0.6744897501960817, 1e-14)
   expect normal_critical_value(0.95).is_near(1.959963984540054, 1e-14)
   expect normal_critical_value(0.99).is_near(2.575829303548901, 1e-14)
@@ -21,5 +22,14 @@ test "chi-square tails match the incomplete gamma function" {
 
   for (statistic, degrees_of_freedom, tail) in cases {
     expect chi_square_tail(statistic, degrees_of_freedom).is_near(tail, tail * 1e-11)
+  }
+}
+
+// With many degrees of freedom and a small statistic, the terms add up to nearly 1.
+test "a chi-square tail is always a chance" {
+  for degrees_of_freedom in 1..=100 {
+    for statistic in [5e-324, 1e-9, 0.1, 1.0, 10.0, 1e3, F64.max_value()] {
+      expect 0.0 <= chi_square_tail(statistic, degrees_of_freedom) <= 1.0
+    }
   }
 }

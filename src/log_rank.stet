@@ -88,7 +88,7 @@ pub fn compare(groups: [Group], kind: Str? = none) -> Comparison fails CannotCom
   excess = order.map(i => F64(endings[i].observed) - endings[i].expected)
   (chi_square, degrees_of_freedom) = statistic(excess, in_order(links, order))
   if degrees_of_freedom == 0 { fail :no_evidence }
-  if not (chi_square >= 0.0) { statistic_is_not_a_number() }
+  if not (0.0 <= chi_square < F64.infinity()) { statistic_is_not_a_number() }
 
   p_value = chi_square_tail(chi_square, degrees_of_freedom)
   Comparison { groups: endings, chi_square, degrees_of_freedom, p_value }

@@ -1,5 +1,6 @@
 // Runs a million items through each call, and logs how long each took.
 
+import math
 import random
 import survival { Curve, Group, Item }
 
@@ -49,9 +50,12 @@ fn main() {
     () => Curve(items).median() is :reached(time) and (time - 500_000_000).abs() < 5_000_000,
   )
 
+  left = Curve(items).at(500_000_000)?.value else fail WrongAnswer { what: "survival" }
   check("shares", () => {
     shares = survival.cumulative_shares(items)
+    halfway = shares.filter_map((_, curve) => curve.at(500_000_000)?.value)
     shares.size == 1000
+      and (left + math.sum(halfway)).is_near(1.0, 1e-10)
       and shares.all(
         (_, curve) => curve.at(500_000_000) is some(share) and share.value.is_near(0.0005, 0.00015)
       )
