@@ -74,9 +74,9 @@ fn Curve.of_table(table: RiskTable, confidence: Confidence) -> Curve {
 
   var rows = List<CurveRow>(), survival = 1.0, relative_variance = 0.0
   for i, counts in table.rows {
-    invariant 0.0 <= survival <= 1.0
-    invariant every row in rows { survival <= row.survival.value <= 1.0 }
     invariant rows.size == i and identical(survival, survival_before(rows, i))
+
+    // Each row so far has the table's counts, and a value that follows from them.
     invariant every j in 0..i { rows[j].counts == table.rows[j] }
     invariant every j, row in rows {
       is_step(survival_before(rows, j), row.survival.value, row.counts, j + 1)

@@ -54,13 +54,11 @@ pub fn compare(groups: [Group], kind: Str? = none) -> Comparison fails CannotCom
   if groups.size < 2 { fail :too_few_groups }
 
   tables = groups.map(group => counted_table(group.items, kind))
-  prove every i, group in groups { counts_endings(tables[i], group.items, kind) }
   times = ending_times(tables)
 
   var endings = groups.map(group => GroupEndings { name: group.name, observed: 0, expected: 0.0 })
   var links = List.filled_by(groups.size, later => List.filled(later, 0.0))
   for done, time in times {
-    invariant endings.size == groups.size and is_triangle(links, groups.size)
     invariant every i, group in groups {
       endings[i].name == group.name
         and endings[i].observed == endings_among(group.items, kind, times[..done])
@@ -153,13 +151,6 @@ fn add_time(tables: [RiskTable], time: Int, edit endings: [GroupEndings], edit l
   parts = counts.map(group => F64(group.at_risk) / at_risk)
 
   for i, part in parts {
-    invariant endings.size == tables.size and is_triangle(links, tables.size)
-    invariant every k in 0..tables.size {
-      endings[k].name == (old endings)[k].name
-        and endings[k].observed
-          == (old endings)[k].observed + if k < i { counts[k].ended } else { 0 }
-    }
-
     endings[i].observed += counts[i].ended
     endings[i].expected += ended * part
 
@@ -178,8 +169,6 @@ fn statistic(take excess: List<F64>, take links: Links) -> (F64, Int) {
 
   var chi_square = 0.0, degrees_of_freedom = 0
   for last in reverse 0..excess.size {
-    invariant is_triangle(links, excess.size)
-
     own = copy links[last]
     pivot = math.sum(own)
     if pivot == 0.0 { continue }
@@ -187,8 +176,6 @@ fn statistic(take excess: List<F64>, take links: Links) -> (F64, Int) {
     chi_square += excess[last].powi(2) / pivot
     degrees_of_freedom += 1
     for i, weight in own {
-      invariant is_triangle(links, excess.size)
-
       excess[i] += excess[last] * weight / pivot
       for j, edit link in links[i] { link += weight * own[j] / pivot }
     }

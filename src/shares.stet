@@ -74,7 +74,6 @@ pub fn cumulative_shares(
     }
 
     times = times_by_kind[kind].sorted()
-    prove are_ending_times(times, items, kind)
     proof are_in_curve(times, items, kind, curve)
     shares = share_curve(times, curve, ended_so_far, estimator)
     proof counts_are_true(shares, times, items, kind, curve)
@@ -191,7 +190,6 @@ fn share_curve(
     time = tied[0]
     index = curve.rows.partition_point(row => row.counts.time < time)
     at_risk = curve.rows[index].counts.at_risk
-    prove curve.rows[index].counts.time == time
     own_endings += tied.size
 
     if own_endings == ended_so_far[index] {

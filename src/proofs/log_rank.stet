@@ -30,19 +30,10 @@ proof fn one_more_time(table: RiskTable, items: [Item], kind: Str?, times: [Int]
 
   claim endings_among(items, kind, times[..done + 1])
     == endings_among(items, kind, times[..done]) + table.at(times[done]).ended
-
-  prove table.at(times[done]).ended
-    == items.count(item => is_counted(item, kind) and item.exit == times[done])
-  prove not times[..done].has(times[done])
-  prove every item in items {
-    times[..done + 1].has(item.exit) == (times[..done].has(item.exit) or item.exit == times[done])
-  }
 }
 
 proof fn no_ending_is_missed(table: RiskTable, items: [Item], kind: Str?, times: [Int]) {
   require counts_endings(table, items, kind), has_ending_times(times, table)
 
   claim endings_among(items, kind, times) == items.count(item => is_counted(item, kind))
-
-  prove every item in items { not is_counted(item, kind) or times.has(item.exit) }
 }

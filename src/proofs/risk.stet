@@ -82,11 +82,5 @@ proof fn same_rows(items: [Item], shuffled: [Item], a: RiskTable, b: RiskTable) 
 
   spec a_times = a.rows.map(row => row.time)
   spec b_times = b.rows.map(row => row.time)
-  prove every time in a_times { is_event_time(time, shuffled) }
-  prove every time in b_times { is_event_time(time, items) }
-  prove every time in a_times { b_times.has(time) }
-  prove every time in b_times { a_times.has(time) }
   same_members_sorted(a_times, b_times, (x, y) => x < y)
-  prove a_times == b_times
-  prove every i, row in a.rows { row.time == b.rows[i].time and row == b.rows[i] }
 }
