@@ -27,8 +27,8 @@ test "chi-square tails match the incomplete gamma function" {
 
 // With many degrees of freedom and a small statistic, the terms add up to nearly 1.
 test "a chi-square tail is always a chance" {
-  for degrees_of_freedom in 1..=100 {
-    for statistic in [5e-324, 1e-9, 0.1, 1.0, 10.0, 1e3, F64.max_value()] {
+  for degrees_of_freedom in 1..=300 {
+    for statistic in [5e-324, 1e-9, 0.1, 1.0, 3.0, 10.0, 30.0, 100.0, 1e3, F64.max_value()] {
       expect 0.0 <= chi_square_tail(statistic, degrees_of_freedom) <= 1.0
     }
   }
