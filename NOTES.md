@@ -21,12 +21,16 @@
    "not reached". Rounding never decides which.
 5. A kind's cumulative share never falls, and the shares and survival add up to 1.
 6. A confidence band holds its estimate, and stays between 0 and 1.
-7. No answer depends on the order of the items, and no comparison on the order of the groups.
+7. No answer depends on the order of the items, and no comparison on the order of the groups, even
+   in the last digit.
+8. Survival falls only when an item ends.
+9. No call panics on valid items and a valid confidence.
 
 ## Other rules
 - A kind of ending is matched by its exact text, so "Canceled" and "canceled" are two kinds.
 - Before time 0, nobody is at risk, survival is 1 and every share is 0.
 - With no items, the tables are empty, the median is not reached and a curve's `at` returns none.
+- Survival that's too small for a float (under about 5e-324) counts as 0.
 - The median's interval runs from the first time that the band's lower edge is one half or less to
   the first time that its upper edge is. A drop to 0 has no band, so it can start that interval but
   can't end it.

@@ -85,23 +85,55 @@ A million items take about half a second for a curve, or for a comparison of ten
 comparison's time grows with the square of the number of groups.
 
 ## What's proved
-- Every number in a risk table, at any moment, is what counting the items one by one would give. No
-  exit or late entry is left out, and a curve has the same counts.
+**Counts**
+- Every number in a risk table, at any moment, is what counting the items one by one would give. It
+  has a row for each time of an exit or a late entry, and no others. A curve has the same counts.
 - The counts reconcile. Each row's `at_risk` is the previous row's, less its endings and withdrawals,
   plus its late entries. They start with the items that entered at 0, and end with none.
 - An item is at risk at the time of its exit, whether it ends or is withdrawn, and never afterward.
+- The order of the items doesn't change a risk table or a curve, even in the last digit.
+
+**Survival**
 - Survival never rises and stays between 0 and 1, rounding included.
+- Each value is the one before it, times the part of those at risk that didn't end, as floats work
+  that out. A value that's within rounding of one half may be moved toward one half, or just over it.
+- Survival never falls unless an item ends. It falls at every ending, for up to 10 million items at
+  risk and 20 million rows, while it's at least 1e-50.
+- `curve.at` gives the latest row's estimate, or 1 before the first row. It's none just when there
+  are no rows, or the time is beyond the last one and survival isn't 0.
 - The median is the first time that the curve's value is one half or less, and it's not reached
-  exactly when there's no such time.
-- A share never falls from one row to the next, and stays between 0 and 1. The code holds it there
-  against rounding.
+  exactly when there's no such time. Its interval is found in the same way from the band's edges.
+
+**Shares**
+- There's a curve for each kind of ending that the items have, and for no other. It has a row for
+  just the times of those endings, in order, with the right `at_risk` and `ended`.
+- A share never falls, and stays between 0 and 1. The code holds it there against rounding.
+- A share's `at` gives the latest row's estimate, or 0 before the first row. It's none just when
+  `curve.at` is.
+
+**Comparisons**
+- A comparison lists the groups in the order given, and each one's `observed` is the number of its
+  items that ended, or that ended in the `kind` that you named.
+- It fails with `too_few_groups` exactly when there are fewer than two.
+
+**Panics**
+- No call panics, apart from the two checks below. This doesn't cover running out of memory.
+
+The proofs assume the claims of Stet's own libraries.
+
+## What's checked at run time
+- A `confidence` that isn't strictly between 0 and 1 panics in the code that passes it.
+- `compare` panics if its statistic isn't a finite number. No input is known to cause that.
 
 ## What's only tested
-- The values of survival, the shares, their standard errors and bands, the median's interval and
-  the comparisons. The tests use the published results of a leukemia trial, plain textbook formulas
-  on generated items, and simulations that check that 95% bands hold the truth 95% of the time.
-- That rounding never puts the curve on the wrong side of one half. Near there, it's worked out as
-  an exact fraction.
-- That the shares and survival add up to 1 (apart from rounding), that a band holds its estimate,
-  and that the order of the items and groups doesn't matter.
-- That no call panics. Some indexes and conversions are checked at run time.
+- The values of the shares, all standard errors and bands, and a comparison's `expected`,
+  `chi_square`, `degrees_of_freedom` and `p_value`, and when it fails with `no_evidence`. The tests
+  use the published results of a leukemia trial, plain textbook formulas on generated items in up to
+  eight groups, and simulations that check that 95% bands hold the truth 95% of the time.
+- That a curve's rounding stays small over many rows, and never puts it on the wrong side of one
+  half. Near there, it's worked out as an exact fraction.
+- That the shares and survival add up to 1 (apart from rounding), and that the kinds come in the
+  order of their names.
+- That a band is at the confidence that you asked for, holds its estimate and stays between 0 and 1.
+- That the order of the items doesn't change the shares or a comparison, and that the order of the
+  groups only changes the order that they're listed in. Both are tested to the last digit.
