@@ -57,7 +57,7 @@ test "with a kind, other endings count as withdrawals" {
 // Returns the statistic for three groups, by inverting the first two groups' covariance matrix.
 // It's none if that has no inverse.
 fn textbook_statistic(lists: [List<Item>]) -> F64? {
-  var excess = [0.0, 0.0], covariance = [[0.0, 0.0], [0.0, 0.0]]
+  var excess = [0.0, 0.0], covariance = [[0.0, 0.0, 0.0], [0.0, 0.0, 0.0]]
   for time in 0..15 {
     at_risk = lists.map(items => F64(items.count(item => item.is_at_risk(time))))
     endings =
@@ -68,25 +68,23 @@ fn textbook_statistic(lists: [List<Item>]) -> F64? {
 
     for i in 0..2 {
       excess[i] += endings[i] - d * at_risk[i] / n
-      for j in 0..2 {
+      for j in 0..3 {
         same = if i == j { 1.0 } else { 0.0 }
         covariance[i][j] += at_risk[i] / n * (same - at_risk[j] / n) * d * (n - d) / (n - 1.0)
       }
     }
   }
 
-  [[a, b], [_, c]] = covariance
+  // It has an inverse if at least two of the three pairs covary. Rounding can't blur that, as it
+  // does a determinant of 0.
+  [[a, b, first_with_third], [_, c, second_with_third]] = covariance
+  if [b, first_with_third, second_with_third].count(pair => pair != 0.0) < 2 { return none }
+
   [x, y] = excess
-  determinant = a * c - b * b
-  if determinant < 1e-12 { none } else { (c * x * x - 2.0 * b * x * y + a * y * y) / determinant }
+  (c * x * x - 2.0 * b * x * y + a * y * y) / (a * c - b * b)
 }
 
-test "three groups match the textbook's formula, in any order" (
-  a: List<Sketch>,
-  b: List<Sketch>,
-  c: List<Sketch>,
-) {
-  lists = [items_of(a), items_of(b), items_of(c)]
+fn expect_as_in_textbook(lists: [List<Item>]) {
   textbook = textbook_statistic(lists)
   comparison = compare(groups_of(lists)) catch :no_evidence {
     expect textbook is none
@@ -103,6 +101,21 @@ test "three groups match the textbook's formula, in any order" (
   turned = compare(groups_of([lists[2].reversed(), lists[0], lists[1]]))
   expect turned.chi_square.is_near(comparison.chi_square, 1e-9)
   expect turned.degrees_of_freedom == comparison.degrees_of_freedom
+}
+
+test "three groups match the textbook's formula, in any order" (
+  a: List<Sketch>,
+  b: List<Sketch>,
+  c: List<Sketch>,
+) {
+  expect_as_in_textbook([items_of(a), items_of(b), items_of(c)])
+}
+
+test "an empty group adds no degree of freedom, however large the others are" {
+  var rng = random.new(3)
+  for size in 100..=1000 by 100 {
+    expect_as_in_textbook([draw_items(edit rng, size), draw_items(edit rng, 2 * size), []])
+  }
 }
 
 // The expected values are from mpmath, by inverting the covariance matrix at 40 digits.
