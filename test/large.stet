@@ -43,6 +43,23 @@ fn grazing_one_half() -> List<Item> {
   items
 }
 
+// Splits 50,000 items into groups. The quickest of three runs counts, in case the machine is busy.
+fn time_to_compare(group_count: Size) -> Duration {
+  groups = List.filled_by(group_count, i => Group {
+    name: "{i}",
+    items: spread_out(u64(i), 50_000 / group_count),
+  })
+
+  var best = 1h
+  for _ in 0..3 {
+    start = Clock.monotonic()
+    _ = survival.compare(groups)
+    best = min(best, Clock.monotonic() - start)
+  }
+
+  best
+}
+
 fn main() {
   items = spread_out(1, size)
   check(
@@ -63,6 +80,12 @@ fn main() {
 
   groups = List.filled_by(10, i => Group { name: "{i}", items: spread_out(u64(i), size / 10) })
   check("ten groups", () => survival.compare(groups).p_value > 0.001)
+
+  // Each ending should cost time in proportion to the number of groups, and not to its square.
+  few = time_to_compare(10)
+  many = time_to_compare(1000)
+  Log.line("50,000 items take {few} in 10 groups, and {many} in 1,000")
+  if many > few * 150 { fail WrongAnswer { what: "the time for 1,000 groups" } }
 
   grazing = grazing_one_half()
   check("a median that needs exact arithmetic", () => Curve(grazing).median() == :reached(668_450))
