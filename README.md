@@ -81,8 +81,10 @@ freedom. The p-value is the usual chi-square approximation, which is rough when 
 of a few early items end, survival is 0 from then on, however many enter later. To start from an age
 that you have enough data for, leave out the items that exit by then, and raise earlier entries to it.
 
-A million items take about half a second for a curve, or for a comparison of ten groups. A
-comparison's time grows with the square of the number of groups.
+A million items take under a second for a curve, or for a comparison of ten groups. A comparison's
+time grows with the number of items times the number of groups. Its last step takes time that grows
+with the cube of the number of groups, and memory that grows with the square. That's about 10
+seconds and 130 MB for 4,000 groups.
 
 ## What's proved
 **Counts**

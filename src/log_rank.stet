@@ -6,6 +6,7 @@ import math
 
 import ./distributions { chi_square_tail }
 import ./items { Item }
+import ./links { LinkSums, Links, is_triangle }
 import ./risk { RiskTable, is_rising }
 
 pub data Group { name: Text, items: List<Item> }
@@ -57,7 +58,7 @@ pub fn compare(groups: [Group], kind: Str? = none) -> Comparison fails CannotCom
   times = ending_times(tables)
 
   var endings = groups.map(group => GroupEndings { name: group.name, observed: 0, expected: 0.0 })
-  var links = List.filled_by(groups.size, later => List.filled(later, 0.0))
+  var sums = LinkSums(groups.size)
   for done, time in times {
     invariant every i, group in groups {
       endings[i].name == group.name
@@ -71,7 +72,7 @@ pub fn compare(groups: [Group], kind: Str? = none) -> Comparison fails CannotCom
       one_more_time(tables[i], group.items, kind, times, done)
     }
 
-    add_time(tables, time, edit endings, edit links)
+    add_time(tables, time, edit endings, edit sums)
   }
 
   prove every i, group in groups {
@@ -84,7 +85,7 @@ pub fn compare(groups: [Group], kind: Str? = none) -> Comparison fails CannotCom
   // Groups that tie have all the same numbers, and it doesn't matter which of them comes first.
   order = tables.sorted_indexes((a, b) => a.rows < b.rows)
   excess = order.map(i => F64(endings[i].observed) - endings[i].expected)
-  (chi_square, degrees_of_freedom) = statistic(excess, in_order(links, order))
+  (chi_square, degrees_of_freedom) = statistic(excess, in_order(sums.finish(), order))
   if degrees_of_freedom == 0 { fail :no_evidence }
   if not (0.0 <= chi_square < F64.infinity()) { statistic_is_not_a_number() }
 
@@ -104,10 +105,6 @@ fn counted_table(items: [Item], kind: Str?) -> RiskTable {
     none => RiskTable(items)
   }
 }
-
-// For j < i, links[i][j] is minus the covariance of those two groups' endings, so it's never
-// negative. A group's variance is the sum of its links to all the others.
-type Links = List<List<F64>>
 
 // Returns the links as they'd be if the groups had been given in this order.
 fn in_order(links: Links, order: [Int]) -> Links {
@@ -132,13 +129,13 @@ fn ending_times(tables: [RiskTable]) -> List<Int> {
 }
 
 // If the groups are alike, a time's endings are a random draw from all the items at risk.
-fn add_time(tables: [RiskTable], time: Int, edit endings: [GroupEndings], edit links: Links) {
-  proved require endings.size == tables.size and is_triangle(links, tables.size)
+fn add_time(tables: [RiskTable], time: Int, edit endings: [GroupEndings], edit sums: LinkSums) {
+  proved require endings.size == tables.size and sums.group_count() == tables.size
   proved require every i, table in tables {
     0 <= endings[i].observed + table.at(time).ended <= Int.max_value()
   }
 
-  claim endings.size == tables.size and is_triangle(links, tables.size)
+  claim endings.size == tables.size and sums.group_count() == tables.size
   claim every i, table in tables {
     endings[i].name == (old endings)[i].name
       and endings[i].observed == (old endings)[i].observed + table.at(time).ended
@@ -148,14 +145,11 @@ fn add_time(tables: [RiskTable], time: Int, edit endings: [GroupEndings], edit l
   at_risk = F64(counts.sum(group => i128(group.at_risk)))
   ended = F64(counts.sum(group => i128(group.ended)))
   variance = if at_risk > 1.0 { ended * (at_risk - ended) / (at_risk - 1.0) } else { 0.0 }
-  parts = counts.map(group => F64(group.at_risk) / at_risk)
+  sums.add(counts.map(group => Int(group.at_risk)), variance / at_risk.powi(2))
 
-  for i, part in parts {
-    endings[i].observed += counts[i].ended
-    endings[i].expected += ended * part
-
-    // The two parts are multiplied first, so that a link rounds alike whichever group comes first.
-    for j, edit link in links[i] { link += variance * (part * parts[j]) }
+  for i, group in counts {
+    endings[i].observed += group.ended
+    endings[i].expected += ended * (F64(group.at_risk) / at_risk)
   }
 }
 

@@ -12,10 +12,6 @@ spec fn counts_endings(table: RiskTable, items: [Item], kind: Str?) -> Bool {
     }
 }
 
-spec fn is_triangle(links: Links, size: Int) -> Bool {
-  links.size == size and every i, row in links { row.size == i }
-}
-
 spec fn has_ending_times(times: [Int], table: RiskTable) -> Bool {
   every row in table.rows { row.ended == 0 or times.has(row.time) }
 }
