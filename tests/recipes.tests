@@ -1,6 +1,6 @@
 // Follows README.md's advice on describing items.
 
-import survival { Curve, Item, Outcome }
+import survival { Curve, Item, Outcome, RiskTable }
 
 // An item that could have ended on its first recorded day.
 fn seen_on_days(first: Int, last: Int, outcome: Outcome) -> Item {
@@ -18,4 +18,32 @@ test "a ticket that's first seen on day 1 doesn't soften the endings on day 0" {
 
   expect curve.at(end_of_day(0))?.value == 0.5
   expect curve.median() == :reached(end_of_day(0))
+}
+
+test "an item is at risk on just the days when it was seen" {
+  first = each(0..5)
+  last = first + each(0..5)
+  table = RiskTable([seen_on_days(first, last, each(Outcome.withdrawn, Outcome.ended("closed")))])
+  for day in 0..10 {
+    expect table.at(end_of_day(day)).at_risk == if first <= day <= last { 1 } else { 0 }
+  }
+}
+
+type Age = Int where 0 <= it <= 6
+
+test "starting from an age keeps the later counts, and no earlier ending" (
+  stays: List<(Age, Age, Bool)>,
+  start: Age,
+) {
+  items = stays.map(((entry, stay, has_ended)) => {
+    Item(entry, entry + stay + min(entry, 1), if has_ended { :ended("closed") } else { :withdrawn })
+  })
+
+  kept = items.filter(item => item.exit > start)
+  from_start = kept.map(item => Item(max(item.entry, start), item.exit, item.outcome))
+
+  expect kept.is_empty() or Curve(from_start).at(start)?.value == 1.0
+  for time in start + 1..15 {
+    expect RiskTable(from_start).at(time) == RiskTable(items).at(time)
+  }
 }
