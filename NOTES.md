@@ -4,7 +4,9 @@
 - **Is an item at risk at the very time that it enters late?** SPEC.md only settles the tie for a
   withdrawal. We say no, as the textbooks do: entering at 30 means "known to have outlasted 30". So a
   late entry with an exit at the same time is refused. An item that enters at 0 is at risk at 0, so
-  that a ticket can close on the day that it opens.
+  that a ticket can close on the day that it opens. That leaves no way to say "known to have
+  outlasted 0", except by moving every exit, as README.md describes. The alternative is for every
+  item to be at risk at its entry.
 - **Are "confidence bands" pointwise or simultaneous?** We give pointwise ones, which is what
   survival plots usually show. They hold at each time by itself, and not for the whole curve at once.
 - **What is the median when the curve rests at exactly one half?** We take the time when it gets

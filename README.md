@@ -51,8 +51,10 @@ demo/main.stet is a longer example that prints full tables. Build it with
 - **An item that hasn't ended is `:withdrawn`** at the age when it was last seen.
 - **An entry after 0 is late.** Use one when you'd never have heard of the item if it had ended by
   that age.
-- **An item is at risk up to and including its exit,** from 0 or from just after a late entry. If
-  your late items can end on their first recorded day, give the day before as their entry.
+- **An item is at risk up to and including its exit,** from 0 or from just after a late entry.
+- **If late items can end on their first recorded day,** add 1 to the exit of every item, late or
+  not, and leave the entries as they are. A time of `t + 1` then means the end of day `t`, in lookups
+  and in results. Don't take 1 from the entries instead, since an entry of 0 isn't late.
 
 ## The calls
 | Call | What it gives |

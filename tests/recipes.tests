@@ -3,11 +3,9 @@
 import survival { Curve, Item, Outcome, RiskTable }
 
 // An item that could have ended on its first recorded day.
-fn seen_on_days(first: Int, last: Int, outcome: Outcome) -> Item {
-  Item(max(first - 1, 0), last, outcome)
-}
+fn seen_on_days(first: Int, last: Int, outcome: Outcome) -> Item { Item(first, last + 1, outcome) }
 
-fn end_of_day(day: Int) -> Int { day }
+fn end_of_day(day: Int) -> Int { day + 1 }
 
 test "a ticket that's first seen on day 1 doesn't soften the endings on day 0" {
   curve = Curve([
