@@ -26,6 +26,8 @@ pub type ShareCurve { pub readonly rows: List<ShareRow>, known_until: Int }
   }
   claim every row in @rows { 0.0 <= row.share.value <= 1.0 }
 
+ShareCurve is Equal
+
 // Whether each kind of ending that the items have has its curve, and no other kind has.
 pub spec fn are_shares_of(shares: Map<Text, ShareCurve>, items: [Item]) -> Bool {
   (every item in items {
