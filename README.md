@@ -118,10 +118,13 @@ seconds and 130 MB for 4,000 groups.
 **Comparisons**
 - A comparison lists the groups in the order given, and each one's `observed` is the number of its
   items that ended, or that ended in the `kind` that you named.
+- Naming a `kind` doesn't change how many are at risk in any row of a group's table. Using those
+  numbers is only tested.
 - It fails with `too_few_groups` exactly when there are fewer than two.
 
 **Panics**
-- No call panics, apart from the two checks below. This doesn't cover running out of memory.
+- No call panics, apart from the two checks below. This doesn't cover running out of memory or
+  stack.
 
 The proofs assume the claims of Stet's own libraries.
 

@@ -41,6 +41,8 @@ pub fn cumulative_shares(
   items: [Item],
   confidence: Confidence = estimate.usual_confidence,
 ) -> Map<Text, ShareCurve> {
+  // The only recursion is in multiplying big numbers, and each level halves them.
+  claim never panics except ["deep recursion"]
   claim shares.are_shares_of(result, items)
 
   shares.cumulative_shares(items, confidence)
@@ -54,6 +56,7 @@ pub type CannotCompare = log_rank.CannotCompare
 // Runs the log-rank test on two or more groups. With a kind, only those endings count, and an item
 // that ends in another way is at risk until then.
 pub fn compare(groups: [Group], kind: Str? = none) -> Comparison fails CannotCompare {
+  claim never panics except [log_rank.statistic_is_not_a_number]
   claim (fails :too_few_groups) == (groups.size < 2)
   claim if succeeds { result.reports_on(groups, kind) }
 

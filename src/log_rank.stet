@@ -38,6 +38,8 @@ pub type CannotCompare = too_few_groups | no_evidence
 
 CannotCompare is Shown {
   fn text(self) -> Text {
+    claim never panics
+
     match self {
       :too_few_groups => "a comparison needs at least two groups"
       :no_evidence => "no ending that some item outlasted happened while two groups were at risk"
@@ -95,10 +97,15 @@ pub fn compare(groups: [Group], kind: Str? = none) -> Comparison fails CannotCom
 
 // The statistic is a sum of squares over positive pivots, so only floats that overflowed could lead
 // here. The counts are far too small for that, but it isn't proved.
-fn statistic_is_not_a_number() -> never { panic("the log-rank statistic isn't a number") }
+pub fn statistic_is_not_a_number() -> never { panic("the log-rank statistic isn't a number") }
 
 fn counted_table(items: [Item], kind: Str?) -> RiskTable {
   claim counts_endings(result, items, kind)
+
+  // Naming a kind takes no item out of the risk set, and moves nobody's entry.
+  claim every row in result.rows {
+    row.at_risk == items.count(item => item.is_at_risk(row.time))
+  }
 
   match kind {
     some(only) => RiskTable(items.map(item => item.counting_only(only)))
