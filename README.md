@@ -111,7 +111,7 @@ seconds and 130 MB for 4,000 groups.
 **Shares**
 - There's a curve for each kind of ending that the items have, and for no other. It has a row for
   just the times of those endings, in order, with the right `at_risk` and `ended`.
-- A share never falls, and stays between 0 and 1. The code holds it there against rounding.
+- A share never falls, and stays between 0 and 1. The code caps it at 1 against rounding.
 - A share's `at` gives the latest row's estimate, or 0 before the first row. It's none just when
   `curve.at` is.
 

@@ -179,7 +179,8 @@ fn share_curve(
   runs = times.chunks_by(time => time)
   proof runs_of_sorted(times)
 
-  var rows = List<ShareRow>(), running = Running {}, share = 0.0, own_endings = i128(0)
+  var rows = List<ShareRow>(), share = 0.0, spread = Spread {}
+  var own_endings = i128(0), is_only_kind = true
   for done, tied in runs {
     invariant rows.size == done
     invariant every j in 0..done {
@@ -189,20 +190,35 @@ fn share_curve(
     invariant 0.0 <= share <= 1.0
     invariant every row in rows { 0.0 <= row.share.value <= share }
 
+    // The only kind's share is no more than what survival has lost by any later time.
+    invariant done > 0 or share == 0.0
+    invariant if is_only_kind and done > 0 {
+      every row in curve.rows {
+        row.counts.time < runs[done - 1][0] or share <= 1.0 - row.survival.value
+      }
+    }
+
     time = tied[0]
     index = curve.rows.partition_point(row => row.counts.time < time)
     at_risk = curve.rows[index].counts.at_risk
     own_endings += tied.size
+    is_only_kind = is_only_kind and own_endings == ended_so_far[index]
 
-    if own_endings == ended_so_far[index] {
-      running = Running.complement_of(curve.rows[index].survival)
+    // While only one kind of ending has happened, its share is all that survival has lost. A
+    // running sum would stop a little short of 1, with a band that's made of rounding errors.
+    if is_only_kind {
+      survival = curve.rows[index].survival
+      prove share <= 1.0 - survival.value <= 1.0
+      share = 1.0 - survival.value
+      spread = Spread.of_complement(survival)
     } else {
-      running.add_endings(curve.after_rows(index), at_risk, tied.size)
+      before = curve.after_rows(index)
+      share = after_endings(share, before.value, at_risk, tied.size)
+      spread.add_endings(before, at_risk, tied.size)
     }
 
-    // Rounding can take a sum just over 1, or a variance just under 0.
-    if running.share > share { share = min(running.share, 1.0) }
-    standard_error = max(running.variance, 0.0).sqrt()
+    // Rounding can take a variance just under 0.
+    standard_error = max(spread.variance, 0.0).sqrt()
     rows.push(ShareRow {
       time,
       at_risk,
@@ -214,26 +230,29 @@ fn share_curve(
   ShareCurve { rows, known_until: curve.known_until() else never }
 }
 
-// A share and its variance, by the delta method. `coupling` is the share's covariance with
-// survival, divided by survival, which other kinds of ending leave as it is.
-type Running { share: F64 = 0.0, variance: F64 = 0.0, coupling: F64 = 0.0 }
+// The items at risk stand for equal parts of survival, and each ending adds its part to the share.
+fn after_endings(share: F64, survival: F64, at_risk: Size, ended: Size) -> F64 {
+  proved require 0.0 <= share <= 1.0 and 0.0 <= survival <= 1.0 and at_risk > 0
 
-// While only one kind of ending has happened, its share is all that survival has lost. A running
-// sum would stop a little short of 1, with a band that's made of rounding errors.
-fn Running.complement_of(survival: Estimate) -> Running {
-  Running {
-    share: 1.0 - survival.value,
-    variance: survival.standard_error.powi(2),
-    coupling: -variance_over_value(survival),
-  }
+  claim share <= result <= 1.0
+
+  min(share + survival / F64(at_risk) * F64(ended), 1.0)  // Rounding can take the sum just over.
+}
+
+// A share's variance, by the delta method. `coupling` is the share's covariance with survival,
+// divided by survival, which other kinds of ending leave as it is.
+type Spread { variance: F64 = 0.0, coupling: F64 = 0.0 }
+
+// For a share that's 1 minus survival.
+fn Spread.of_complement(survival: Estimate) -> Spread {
+  Spread { variance: survival.standard_error.powi(2), coupling: -variance_over_value(survival) }
 }
 
 // `before` is survival just before these endings.
-fn Running.add_endings(edit self, before: Estimate, at_risk: Int, ended: Int) {
+fn Spread.add_endings(edit self, before: Estimate, at_risk: Int, ended: Int) {
   hazard = F64(ended) / F64(at_risk)
   weight = before.value / F64(at_risk)  // What each item that's at risk stands for.
 
-  @share += weight * F64(ended)
   @variance += 2.0 * hazard * before.value * @coupling
     + (hazard * before.standard_error).powi(2)
     + weight * before.value * hazard * (1.0 - hazard)

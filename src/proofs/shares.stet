@@ -8,7 +8,7 @@ spec fn are_ending_times(times: [Int], items: [Item], kind: Str) -> Bool {
 }
 
 spec fn has_row(curve: Curve, time: Int) -> Bool {
-  any row in curve.rows { row.counts.time == time }
+  any row in curve.rows { row.counts.time == time and row.counts.at_risk > 0 }
 }
 
 spec fn has_at_risk(curve: Curve, share_row: ShareRow) -> Bool {
