@@ -32,7 +32,9 @@
 - A kind of ending is matched by its exact text, so "Canceled" and "canceled" are two kinds.
 - Before time 0, nobody is at risk, survival is 1 and every share is 0.
 - With no items, the tables are empty, the median is not reached and a curve's `at` returns none.
-- Survival that's too small for a float (under about 5e-324) counts as 0.
+- Survival that's too small for a float (under about 1e-308) loses its digits. It may come to 0, or
+  stop just over it. A share's standard error does so under about 1e-154.
+- A share within about 1e-16 of 1 counts as 1 and has no band, though it keeps its standard error.
 - The median's interval runs from the first time that the band's lower edge is one half or less to
   the first time that its upper edge is. A drop to 0 has no band, so it can start that interval but
   can't end it.

@@ -115,6 +115,11 @@ test "a curve whose factors repeat can land on exactly one half" {
   expect curve.median() == :reached(5) and curve.at(5)?.value == 0.5
 }
 
+test "survival that's too small for a float can stop just over 0" {
+  curve = Curve(stepping_by(List.filled(2000, (2, 3))))
+  expect curve.at(2000)?.value == 5e-324 and curve.at(2001) is none
+}
+
 test "the median is the one that whole numbers give" (sketches: List<Sketch>) {
   items = items_of(sketches)
 

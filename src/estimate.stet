@@ -9,8 +9,8 @@ pub const usual_confidence: Confidence = 0.95
 
 pub data Band { low: F64, high: F64 }
 
-// There's no band if the value is 0 or 1. The standard error is then 0 however few the items are,
-// and a band with no width would claim a certainty that the data doesn't give.
+// There's no band if the value is 0 or 1. The standard error is then 0, or next to it, however few
+// the items are, and a band with no width would claim a certainty that the data doesn't give.
 pub data Estimate { value: F64, standard_error: F64, band: Band? = none }
 
 // Gives estimates their bands, all at one level of confidence.

@@ -114,6 +114,22 @@ test "shares and their variances match the textbook's sums" (sketches: List<Sket
   }
 }
 
+test "a variance that rounds to under 0 still gives a standard error" {
+  // Survival is halved until its square is among the very smallest floats.
+  for steps in 530..550 {
+    var items = List<Item>()
+    for time in 0..steps {
+      items.extend([Item(time, time + 1, :ended("broke")), Item(time, time + 1, :withdrawn)])
+    }
+
+    items.push(Item(steps, steps + 1, :ended("lost")))
+    for later in 2..=7 { items.push(Item(steps, steps + later, :ended("broke"))) }
+
+    rows = cumulative_shares(items)["broke"].rows
+    expect rows.last_items(6).all(row => 0.0 <= row.share.standard_error < 1e-150)
+  }
+}
+
 test "kinds come in the order of their names" (sketches: List<Sketch>) {
   expect cumulative_shares(items_of(sketches)).keys().is_sorted()
 }
