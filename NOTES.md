@@ -13,6 +13,12 @@
   there. Some programs take the middle of the flat stretch.
 - **Does a comparison of one kind of ending compare rates or cumulative shares?** We compare rates
   (the cause-specific log-rank test), since SPEC.md names log-rank and not Gray's test.
+- **Should a curve refuse to answer where late entry leaves nobody at risk?** We keep it flat there,
+  and if the only item at risk ends, it stays at 0 however many enter later. That's the textbook
+  estimate. The alternatives are to return none after such a gap, or to take a starting age.
+- **Should a drop to 0 end the median's interval?** We say no, since there's no band there. So if
+  900 of 1,000 contracts end at month 12 and none is left, the interval is "12 to not reached". The
+  alternative gives "12 to 12", but would be just as sure after a single item.
 
 ## Rules that must always hold
 1. The at-risk counts reconcile exactly with the entries, endings and withdrawals. No item is lost
