@@ -76,8 +76,10 @@ fn Curve.of_table(table: RiskTable, confidence: Confidence) -> Curve {
   for i, counts in table.rows {
     invariant rows.size == i and identical(survival, survival_before(rows, i))
 
-    // Each row so far has the table's counts, and a value that follows from them.
+    // Each row so far has the table's counts.
     invariant every j in 0..i { rows[j].counts == table.rows[j] }
+
+    // Its value follows from them.
     invariant every j, row in rows {
       is_step(survival_before(rows, j), row.survival.value, row.counts, j + 1)
     }
