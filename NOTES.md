@@ -1,24 +1,7 @@
 # Notes
 
 ## Open questions
-- **Is an item at risk at the very time that it enters late?** SPEC.md only settles the tie for a
-  withdrawal. We say no, as the textbooks do: entering at 30 means "known to have outlasted 30". So a
-  late entry with an exit at the same time is refused. An item that enters at 0 is at risk at 0, so
-  that a ticket can close on the day that it opens. That leaves no way to say "known to have
-  outlasted 0", except by moving every exit, as README.md describes. The alternative is for every
-  item to be at risk at its entry.
-- **Are "confidence bands" pointwise or simultaneous?** We give pointwise ones, which is what
-  survival plots usually show. They hold at each time by itself, and not for the whole curve at once.
-- **What is the median when the curve rests at exactly one half?** We take the time when it gets
-  there. Some programs take the middle of the flat stretch.
-- **Does a comparison of one kind of ending compare rates or cumulative shares?** We compare rates
-  (the cause-specific log-rank test), since SPEC.md names log-rank and not Gray's test.
-- **Should a curve refuse to answer where late entry leaves nobody at risk?** We keep it flat there,
-  and if the only item at risk ends, it stays at 0 however many enter later. That's the textbook
-  estimate. The alternatives are to return none after such a gap, or to take a starting age.
-- **Should a drop to 0 end the median's interval?** We say no, since there's no band there. So if
-  900 of 1,000 contracts end at month 12 and none is left, the interval is "12 to not reached". The
-  alternative gives "12 to 12", but would be just as sure after a single item.
+None.
 
 ## Rules that must always hold
 1. The at-risk counts reconcile exactly with the entries, endings and withdrawals. No item is lost
@@ -33,8 +16,19 @@
    in the last digit.
 8. Survival falls only when an item ends.
 9. No call panics on valid items and a valid confidence.
+10. An item is only ever compared with items of its own stratum. Adding a stratum that holds just one
+    group's items changes no statistic, p-value or ratio, beyond rounding.
+11. With every item in one stratum, the answers are exactly those without strata.
+12. A ratio's interval holds the ratio, and every number returned is finite.
 
 ## Other rules
+- A late item isn't at risk at its entry: entering at 30 means "known to have outlasted 30". An item
+  that enters at 0 is at risk at 0.
+- Bands are pointwise. They hold at each time by itself, and not for the whole curve at once.
+- A curve that rests at exactly one half has its median where it gets there.
+- One kind of ending is compared by its rates (the cause-specific log-rank test), and not by its
+  cumulative shares.
+- A curve stays flat where nobody is at risk, and at 0 once it's there, however many enter later.
 - A kind of ending is matched by its exact text, so "Canceled" and "canceled" are two kinds.
 - Before time 0, nobody is at risk, survival is 1 and every share is 0.
 - With no items, the tables are empty, the median is not reached and a curve's `at` returns none.
@@ -43,5 +37,22 @@
 - A share within about 1e-16 of 1 counts as 1 and has no band, though it keeps its standard error.
 - The median's interval runs from the first time that the band's lower edge is one half or less to
   the first time that its upper edge is. A drop to 0 has no band, so it can start that interval but
-  can't end it.
+  can't end it. If the last 900 of 1,000 contracts all end at month 12, it's "12 to not reached".
 - Groups' names are only labels. Two groups with the same name are still two groups.
+- A stratum's label is matched by its exact text, and empty text is a label too. Strata are listed in
+  the order of their labels' bytes, so "North" comes before "north", and "10" before "9".
+- With strata, observed endings, expected endings and covariances are worked out within each stratum,
+  and added up before the one statistic is taken. It fails for lack of evidence only if every stratum
+  says nothing.
+- A stratum lists just the groups that have items there, in the order given, each with its position.
+  Positions count from 0, as a reference group's does.
+- A hazard ratio is Mantel and Haenszel's, from just that group and the reference. At each ending's
+  time in each stratum, a of the group's m items at risk end, and b of the reference's n. R adds up
+  a·n / (m+n), S adds up b·m / (m+n), and V adds up (a·m·(n−b) + b·n·(m−a)) / (m+n)². The ratio is
+  R/S, and its interval is that times exp(±z·√(V/(R·S))).
+- The ratio is 0 if only R is 0, unbounded if only S is, and unknown if both are. Those have no
+  interval. Nor is there one if V is 0, or if the upper edge is too large for a float. A lower edge
+  that's too small for one comes to 0.
+- The reference's own ratio is 1 with no interval, even if it has no items.
+- Asking for ratios fails if there are fewer than two groups, or else if the reference's position has
+  no group. It never fails for lack of evidence.
