@@ -22,15 +22,19 @@ pub data Comparison {
   p_value: F64,
 }
 
-// Whether each group has its own line, in order, with the number of its items' endings that count.
 pub spec fn Comparison.reports_on(self, groups: [Group], kind: Str?) -> Bool {
-  @groups.size == groups.size and every i, group in groups {
-    @groups[i].name == group.name
-      and @groups[i].observed == group.items.count(item => is_counted(item, kind))
+  are_endings_of(@groups, groups, kind)
+}
+
+// Whether each group has its own line, in order, with the number of its items' endings that count.
+spec fn are_endings_of(endings: [GroupEndings], groups: [Group], kind: Str?) -> Bool {
+  endings.size == groups.size and every i, group in groups {
+    endings[i].name == group.name
+      and endings[i].observed == group.items.count(item => is_counted(item, kind))
   }
 }
 
-spec fn is_counted(item: Item, kind: Str?) -> Bool {
+internal spec fn is_counted(item: Item, kind: Str?) -> Bool {
   item.outcome is :ended(own) and (kind is none or kind == own)
 }
 
@@ -55,6 +59,20 @@ pub fn compare(groups: [Group], kind: Str? = none) -> Comparison fails CannotCom
   claim if succeeds { result.reports_on(groups, kind) }
 
   if groups.size < 2 { fail :too_few_groups }
+
+  Evidence { tables, endings, links } = gather_evidence(groups, kind)
+  excess = endings.map(group => group.excess())
+  conclude(endings, excess, links, tables.sorted_indexes((a, b) => a.rows < b.rows))
+}
+
+internal fn GroupEndings.excess(self) -> F64 { F64(@observed) - @expected }
+
+// What comes of comparing some groups' items with one another, before a statistic is taken.
+internal data Evidence { tables: List<RiskTable>, endings: List<GroupEndings>, links: Links }
+
+internal fn gather_evidence(groups: [Group], kind: Str?) -> Evidence {
+  claim are_endings_of(result.endings, groups, kind)
+  claim result.tables.size == groups.size and is_triangle(result.links, groups.size)
 
   tables = groups.map(group => counted_table(group.items, kind))
   times = ending_times(tables)
@@ -83,11 +101,24 @@ pub fn compare(groups: [Group], kind: Str? = none) -> Comparison fails CannotCom
     no_ending_is_missed(tables[i], group.items, kind, times)
   }
 
-  // The statistic's rounding depends on the order of the groups, so their counts decide that order.
-  // Groups that tie have all the same numbers, and it doesn't matter which of them comes first.
-  order = tables.sorted_indexes((a, b) => a.rows < b.rows)
-  excess = order.map(i => F64(endings[i].observed) - endings[i].expected)
-  (chi_square, degrees_of_freedom) = statistic(excess, in_order(sums.finish(), order))
+  Evidence { tables, endings, links: sums.finish() }
+}
+
+// Takes the statistic. Its rounding depends on the order of the groups, so `order` has to sort them
+// by their counts. Groups that tie then have all the same numbers, and either can come first.
+internal fn conclude(
+  take endings: List<GroupEndings>,
+  excess: [F64],
+  links: Links,
+  order: [Int],
+) -> Comparison fails CannotCompare {
+  proved require excess.size == order.size and is_triangle(links, order.size)
+  proved require order.all_distinct(i => i) and every i in order { 0 <= i < order.size }
+
+  claim never (fails :too_few_groups)
+  claim if succeeds { identical(result.groups, old endings) }
+
+  (chi_square, degrees_of_freedom) = statistic(order.map(i => excess[i]), in_order(links, order))
   if degrees_of_freedom == 0 { fail :no_evidence }
   if not (0.0 <= chi_square < F64.infinity()) { statistic_is_not_a_number() }
 
