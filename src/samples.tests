@@ -3,10 +3,15 @@
 import random
 
 import ./items { Item, Outcome }
+import ./strata { StratifiedItem }
 
 pub fn ended(exit: Int, kind: Str = "broke") -> Item { Item(0, exit, :ended(kind)) }
 
 pub fn withdrawn(exit: Int) -> Item { Item(0, exit, :withdrawn) }
+
+pub fn in_stratum(stratum: Str, items: [Item]) -> List<StratifiedItem> {
+  items.map(item => StratifiedItem { stratum, item })
+}
 
 // The times are few, so that generated items often tie.
 pub type Age = Int where 0 <= it <= 6
