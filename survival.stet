@@ -12,6 +12,8 @@ import ./src/items
 import ./src/log_rank
 import ./src/risk
 import ./src/shares
+import ./src/strata
+import ./src/stratified
 
 // `Item(entry, exit, outcome)` describes one thing that was watched.
 pub type Item = items.Item
@@ -61,4 +63,18 @@ pub fn compare(groups: [Group], kind: Str? = none) -> Comparison fails CannotCom
   claim if succeeds { result.reports_on(groups, kind) }
 
   log_rank.compare(groups, kind)
+}
+
+// `StratifiedItem { stratum, item }` puts an item in a stratum, such as its region.
+pub type StratifiedItem = strata.StratifiedItem
+pub type StratifiedGroup = strata.StratifiedGroup
+pub type StratifiedComparison = stratified.StratifiedComparison
+pub type StratumEndings = stratified.StratumEndings
+pub type GroupInStratum = stratified.GroupInStratum
+
+// Runs the stratified log-rank test, in which an item is only compared with those of its own
+// stratum. The kind and the failures are as for `compare`.
+pub fn compare_stratified(groups: [StratifiedGroup], kind: Str? = none) -> StratifiedComparison
+    fails CannotCompare {
+  stratified.compare_stratified(groups, kind)
 }

@@ -10,6 +10,19 @@ pub spec fn is_triangle(links: Links, size: Int) -> Bool {
   links.size == size and every i, row in links { row.size == i }
 }
 
+pub fn no_links(group_count: Size) -> Links {
+  claim is_triangle(result, group_count)
+
+  List.filled_by(group_count, later => List.filled(later, 0.0))
+}
+
+// Adds the links among some of the groups, given where each of those is in the total.
+pub fn add_links(edit total: Links, some_links: Links, positions: [Int]) {
+  for i, row in some_links {
+    for j, link in row { total[positions[i]][positions[j]] += link }
+  }
+}
+
 // A link is the sum of each time's weight, times the two groups' numbers at risk. Few of those
 // numbers change from one time to the next, so a link is only updated when one of its two does.
 pub type LinkSums { links: Links, stretches: List<Stretch> }
@@ -23,10 +36,7 @@ pub spec fn LinkSums.group_count(self) -> Int { @stretches.size }
 pub fn LinkSums.new(group_count: Size) -> LinkSums {
   claim result.group_count() == group_count
 
-  LinkSums {
-    links: List.filled_by(group_count, later => List.filled(later, 0.0)),
-    stretches: List.filled(group_count, Stretch {}),
-  }
+  LinkSums { links: no_links(group_count), stretches: List.filled(group_count, Stretch {}) }
 }
 
 // Adds one time, given each group's number at risk.

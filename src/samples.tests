@@ -3,7 +3,8 @@
 import random
 
 import ./items { Item, Outcome }
-import ./strata { StratifiedItem }
+import ./log_rank { Group }
+import ./strata { StratifiedGroup, StratifiedItem }
 
 pub fn ended(exit: Int, kind: Str = "broke") -> Item { Item(0, exit, :ended(kind)) }
 
@@ -49,4 +50,60 @@ pub fn treated() -> List<Item> {
 // These were given a placebo.
 pub fn untreated() -> List<Item> {
   [1, 1, 2, 2, 3, 4, 4, 5, 5, 8, 8, 8, 8, 11, 11, 12, 12, 15, 17, 22, 23].map(week => ended(week))
+}
+
+// Names the groups "A", "B" and so on.
+pub fn lettered(lists: [List<StratifiedItem>]) -> List<StratifiedGroup> {
+  List.filled_by(lists.size, i => StratifiedGroup { name: "{Char('A' + u8(i))}", items: lists[i] })
+}
+
+pub fn without_strata(groups: [StratifiedGroup]) -> List<Group> {
+  groups.map(group => Group { name: group.name, items: group.items.map(each => each.item) })
+}
+
+// The groups are alike within each stratum, but most of A is in the one where more items end.
+pub fn different_mix() -> List<StratifiedGroup> {
+  lettered([
+    in_stratum("north", exiting_at_one(40, 40)) + in_stratum("south", exiting_at_one(2, 18)),
+    in_stratum("north", exiting_at_one(10, 10)) + in_stratum("south", exiting_at_one(8, 72)),
+  ])
+}
+
+fn exiting_at_one(endings: Size, withdrawals: Size) -> List<Item> {
+  List.filled(endings, ended(1)) + List.filled(withdrawals, withdrawn(1))
+}
+
+pub fn two_regions() -> List<StratifiedGroup> {
+  lettered([
+    in_stratum("north", [ended(1), ended(3)]) + in_stratum("south", [ended(2), withdrawn(6)]),
+    in_stratum("north", [ended(2), withdrawn(3)]) + in_stratum("south", [ended(5), withdrawn(6)]),
+  ])
+}
+
+pub fn two_regions_and_a_lone_group() -> List<StratifiedGroup> {
+  var groups = two_regions()
+  groups[0].items += in_stratum("North", [ended(1), ended(2)])
+  groups
+}
+
+pub fn kinds_and_late_entries() -> List<StratifiedGroup> {
+  lettered([
+    in_stratum("x", [ended(2), ended(4, "sold"), Item(2, 6, :ended("broke"))])
+      + in_stratum("y", [ended(1)]),
+    in_stratum("x", [ended(4), withdrawn(7)])
+      + in_stratum("y", [ended(1, "sold"), Item(1, 3, :ended("broke"))]),
+  ])
+}
+
+// A and C only meet through B.
+pub fn chained_groups() -> List<StratifiedGroup> {
+  lettered([
+    in_stratum("north", [ended(1), ended(3)]),
+    in_stratum("north", [ended(2), withdrawn(3)]) + in_stratum("south", [ended(2), withdrawn(6)]),
+    in_stratum("south", [ended(5), withdrawn(6)]),
+  ])
+}
+
+pub fn groups_that_never_meet() -> List<StratifiedGroup> {
+  lettered([in_stratum("north", [ended(1), ended(2)]), in_stratum("south", [ended(1), ended(3)])])
 }
