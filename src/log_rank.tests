@@ -1,6 +1,9 @@
 import random
 
-import ./samples { Sketch, draw_items, ended, items_of, treated, untreated, withdrawn }
+import ./model { Model }
+import ./samples {
+  GroupCount, Sketch, all_orders, draw_items, ended, items_of, treated, untreated, withdrawn,
+}
 
 fn groups_of(lists: [List<Item>]) -> List<Group> {
   List.filled_by(lists.size, i => Group { name: "{i}", items: lists[i] })
@@ -138,62 +141,6 @@ test "five groups match a reference" {
   expect comparison.p_value.is_near(0.0016673099927363665, 1e-15)
 }
 
-// A plain log-rank test, which counts the items one by one and keeps the whole covariance matrix.
-type Model { observed: List<Int>, expected: List<F64>, covariance: List<List<F64>> }
-
-fn Model.new(lists: [List<Item>], kind: Str?) -> Model {
-  zeros = List.filled(lists.size, 0.0)
-  var observed = List.filled(lists.size, 0), expected = zeros
-  var covariance = List.filled(lists.size, zeros)
-  for time in 0..15 {
-    at_risk = lists.map(items => F64(items.count(item => item.is_at_risk(time))))
-    endings = lists.map(items => items.count(item => {
-      item.exit == time and item.outcome is :ended(own) and own == (kind else own)
-    }))
-
-    n = math.sum(at_risk)
-    d = F64(endings.sum())
-    if d == 0.0 { continue }
-
-    for i in 0..lists.size {
-      observed[i] += endings[i]
-      expected[i] += d * at_risk[i] / n
-      if n == d { continue }
-
-      for j in 0..lists.size {
-        same = if i == j { 1.0 } else { 0.0 }
-        covariance[i][j] += at_risk[i] / n * (same - at_risk[j] / n) * d * (n - d) / (n - 1.0)
-      }
-    }
-  }
-
-  Model { observed, expected, covariance }
-}
-
-// Returns the statistic and the matrix's rank. It builds a basis that's orthonormal under the
-// covariance, by Gram-Schmidt, and adds up the squares of the excess endings along it.
-fn Model.statistic(self) -> (F64, Int) {
-  size = @observed.size
-  var basis = List<List<F64>>()
-  for group in 0..size {
-    var direction = List.filled_by(size, i => if i == group { 1.0 } else { 0.0 })
-    for unit in basis {
-      overlap = @covariance_of(direction, unit)
-      for i in 0..size { direction[i] -= overlap * unit[i] }
-    }
-
-    variance = @covariance_of(direction, direction)
-    if variance > 1e-9 { basis.push(direction.map(x => x / variance.sqrt())) }
-  }
-
-  excess = List.filled_by(size, i => F64(@observed[i]) - @expected[i])
-  (math.sum_of(basis, unit => math.dot(unit, excess).powi(2)), basis.size)
-}
-
-fn Model.covariance_of(self, a: [F64], b: [F64]) -> F64 {
-  math.dot(a, @covariance.map(row => math.dot(row, b)))
-}
-
 fn expect_as_modeled(lists: [List<Item>], kind: Str?) {
   model = Model(lists, kind)
   (chi_square, rank) = model.statistic()
@@ -208,8 +155,6 @@ fn expect_as_modeled(lists: [List<Item>], kind: Str?) {
   expect comparison.chi_square.is_near(chi_square, 1e-9) and comparison.degrees_of_freedom == rank
   expect comparison.p_value.is_near(chi_square_tail(chi_square, rank), 1e-7)
 }
-
-type GroupCount = Int where 2 <= it <= 8
 
 fn dealt_out(items: [Item], count: GroupCount) -> List<List<Item>> {
   var lists = List.filled(count, List<Item>())
@@ -232,15 +177,6 @@ test "groups of each size match a plain model, however sparse they are" {
       expect_as_modeled(lists, "wore_out")
     }
   }
-}
-
-// Returns each order of the numbers from 0 up to a count.
-fn all_orders(count: Int) -> List<List<Int>> {
-  if count == 0 { return [List<Int>()] }
-
-  all_orders(count - 1).flat_map(shorter => {
-    List.filled_by(count, at => shorter[..at] + [count - 1] + shorter[at..])
-  })
 }
 
 // Each number has to be the same to its last digit.

@@ -40,6 +40,39 @@ pub fn draw_items(edit rng: random.Rng, size: Size) -> List<Item> {
   }))
 }
 
+pub type GroupCount = Int where 2 <= it <= 8
+
+// Puts each item in any of the groups, and in any of four strata.
+pub fn scattered(edit rng: random.Rng, items: [Item], count: GroupCount) -> List<StratifiedGroup> {
+  var lists = List.filled(count, List<StratifiedItem>())
+  for item in items {
+    lists[rng.below(count)].push(StratifiedItem { stratum: "x".repeat(rng.below(4)), item })
+  }
+
+  lettered(lists)
+}
+
+// The labels that `scattered` uses, in order.
+pub const scattered_labels: List<Text> = ["", "x", "xx", "xxx"]
+
+// Returns each group's items in one stratum.
+pub fn lists_in(groups: [StratifiedGroup], label: Str) -> List<List<Item>> {
+  groups.map(group => group.items.filter(each => each.stratum == label).map(each => each.item))
+}
+
+pub fn in_one_stratum(groups: [StratifiedGroup], label: Str) -> List<StratifiedGroup> {
+  lettered(without_strata(groups).map(group => in_stratum(label, group.items)))
+}
+
+// Returns each order of the numbers from 0 up to a count.
+pub fn all_orders(count: Int) -> List<List<Int>> {
+  if count == 0 { return [List<Int>()] }
+
+  all_orders(count - 1).flat_map(shorter => {
+    List.filled_by(count, at => shorter[..at] + [count - 1] + shorter[at..])
+  })
+}
+
 // Weeks of remission in the leukemia trial of Freireich and others (1963), whose results are in
 // most textbooks. These patients were given the drug 6-MP.
 pub fn treated() -> List<Item> {

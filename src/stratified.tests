@@ -1,7 +1,13 @@
+import random
+
+import ./distributions { chi_square_tail }
 import ./log_rank { compare }
+import ./model { Model }
 import ./samples {
-  chained_groups, different_mix, ended, groups_that_never_meet, in_stratum, kinds_and_late_entries,
-  lettered, two_regions, two_regions_and_a_lone_group, withdrawn, without_strata,
+  GroupCount, Sketch, all_orders, draw_items, in_one_stratum, items_of, lists_in, scattered,
+  scattered_labels, chained_groups, different_mix, ended, groups_that_never_meet, in_stratum,
+  kinds_and_late_entries, lettered, two_regions, two_regions_and_a_lone_group, withdrawn,
+  without_strata,
 }
 
 fn totals(comparison: StratifiedComparison) -> List<Text> {
@@ -78,4 +84,134 @@ test "a comparison with nothing to go on in any stratum is refused" {
 
   tied = in_stratum("north", [ended(1)]) + in_stratum("south", [ended(2)])
   expect compare_stratified(lettered([tied, tied])) fails :no_evidence
+}
+
+fn expect_as_modeled(groups: [StratifiedGroup], kind: Str?) {
+  var total = Model(groups.map(_ => List()), kind)
+  for label in scattered_labels { total.add(Model(lists_in(groups, label), kind)) }
+
+  (chi_square, rank) = total.statistic()
+  if rank == 0 {
+    expect compare_stratified(groups, kind) fails :no_evidence
+    return
+  }
+
+  StratifiedComparison { overall, strata } = compare_stratified(groups, kind)
+  expect overall.groups.map(group => group.observed) == total.observed
+  for i, group in overall.groups { expect group.expected.is_near(total.expected[i], 1e-11) }
+  expect overall.chi_square.is_near(chi_square, 1e-9) and overall.degrees_of_freedom == rank
+  expect overall.p_value.is_near(chi_square_tail(chi_square, rank), 1e-7)
+
+  expect strata.map(stratum => stratum.label)
+    == scattered_labels.filter(label => lists_in(groups, label).any(items => items.size > 0))
+  for stratum in strata {
+    lists = lists_in(groups, stratum.label)
+    model = Model(lists, kind)
+    expect stratum.groups.map(group => group.position)
+      == List.filled_by(lists.size, i => i).filter(i => lists[i].size > 0)
+    for group in stratum.groups {
+      expect group.name == groups[group.position].name
+      expect group.observed == model.observed[group.position]
+      expect group.expected.is_near(model.expected[group.position], 1e-11)
+    }
+  }
+}
+
+test "any groups and strata match a plain model" (
+  sketches: List<Sketch>,
+  count: GroupCount,
+  seed: u64,
+) {
+  var rng = random.new(seed)
+  expect_as_modeled(scattered(edit rng, items_of(sketches), count), each(none, "broke"))
+}
+
+test "strata of each size match a plain model, however sparse they are" {
+  var rng = random.new(1)
+  for count in 2..=8 {
+    for size in 2..=120 by 2 {
+      groups = scattered(edit rng, draw_items(edit rng, size), count)
+      expect_as_modeled(groups, none)
+      expect_as_modeled(groups, "wore_out")
+    }
+  }
+}
+
+// Returns the comparison's totals and statistic, or none if there's no evidence.
+fn overall_of(groups: [StratifiedGroup], kind: Str? = none) -> Comparison? {
+  compare_stratified(groups, kind).overall catch :no_evidence { none }
+}
+
+test "one stratum gives the same answer as no strata, to the last digit" (
+  count: GroupCount,
+  size: u8,
+  seed: u64,
+) {
+  var rng = random.new(seed)
+  groups = scattered(edit rng, draw_items(edit rng, size), count)
+  kind: Str? = each(none, "broke")
+  plain = compare(without_strata(groups), kind) catch :no_evidence { none }
+  expect overall_of(in_one_stratum(groups, ""), kind) == plain
+}
+
+test "a stratum of one group's items changes no statistic" (
+  count: GroupCount,
+  size: u8,
+  seed: u64,
+) {
+  var rng = random.new(seed)
+  var groups = scattered(edit rng, draw_items(edit rng, size), count)
+  before = overall_of(groups)
+
+  // Its label comes between the others.
+  groups[rng.below(count)].items += in_stratum("x lone", draw_items(edit rng, 200))
+  after = overall_of(groups)
+  expect after?.degrees_of_freedom == before?.degrees_of_freedom
+  if after is some(a) and before is some(b) {
+    expect a.chi_square.is_near(b.chi_square, 1e-12) and a.p_value.is_near(b.p_value, 1e-12)
+  }
+}
+
+test "a large stratum of one group doesn't round a small one's evidence away" {
+  var groups = two_regions()
+  groups[each(0, 1)].items += in_stratum("lone", List.filled(100_000, ended(1)))
+  before = compare_stratified(two_regions()).overall.chi_square
+  expect compare_stratified(groups).overall.chi_square.is_near(before, 1e-15)
+}
+
+// Each number has to be the same to its last digit.
+fn expect_same_in_every_order(groups: [StratifiedGroup]) {
+  first = compare_stratified(groups)
+  for order in all_orders(groups.size) {
+    reordered = compare_stratified(order.map(i => {
+      StratifiedGroup { ..groups[i], items: groups[i].items.reversed() }
+    }))
+
+    expect reordered.overall
+      == Comparison { ..first.overall, groups: order.map(i => first.overall.groups[i]) }
+    expect first.strata == reordered.strata.map(stratum => {
+      restored =
+        stratum.groups.map(group => GroupInStratum { ..group, position: order[group.position] })
+      StratumEndings { ..stratum, groups: restored.sorted_by(group => group.position) }
+    })
+  }
+}
+
+test "the order of the items and the groups changes nothing, not even the rounding" {
+  var rng = random.new(2)
+  for count in 2..=5 {
+    for _ in 0..5 {
+      expect_same_in_every_order(scattered(edit rng, draw_items(edit rng, 20 * count), count))
+    }
+  }
+}
+
+test "nor does it when groups are twins, or are only alike apart from their strata" {
+  var rng = random.new(3)
+  for _ in 0..10 {
+    others = scattered(edit rng, draw_items(edit rng, 100), 2).map(group => group.items)
+    items = draw_items(edit rng, 10)
+    expect_same_in_every_order(lettered(others + [others[0], []]))
+    expect_same_in_every_order(lettered(others + [in_stratum("x", items), in_stratum("xx", items)]))
+  }
 }
