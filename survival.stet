@@ -10,6 +10,7 @@ import ./src/curve
 import ./src/estimate
 import ./src/items
 import ./src/log_rank
+import ./src/ratios
 import ./src/risk
 import ./src/shares
 import ./src/strata
@@ -77,4 +78,20 @@ pub type GroupInStratum = stratified.GroupInStratum
 pub fn compare_stratified(groups: [StratifiedGroup], kind: Str? = none) -> StratifiedComparison
     fails CannotCompare {
   stratified.compare_stratified(groups, kind)
+}
+
+pub type GroupRatio = ratios.GroupRatio
+pub type HazardRatio = ratios.HazardRatio
+pub type RatioInterval = ratios.RatioInterval
+pub type CannotEstimateRatios = ratios.CannotEstimateRatios
+
+// Returns each group's hazard ratio against `groups[reference]`, in the order given. The kind is as
+// for `compare`.
+pub fn hazard_ratios(
+  groups: [Group],
+  reference: Int,
+  kind: Str? = none,
+  confidence: Confidence = estimate.usual_confidence,
+) -> List<GroupRatio> fails CannotEstimateRatios {
+  ratios.hazard_ratios(groups, reference, kind, confidence)
 }

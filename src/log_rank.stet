@@ -130,7 +130,7 @@ internal fn conclude(
 // here. The counts are far too small for that, but it isn't proved.
 pub fn statistic_is_not_a_number() -> never { panic("the log-rank statistic isn't a number") }
 
-fn counted_table(items: [Item], kind: Str?) -> RiskTable {
+internal fn counted_table(items: [Item], kind: Str?) -> RiskTable {
   claim counts_endings(result, items, kind)
 
   // Naming a kind takes no item out of the risk set, and moves nobody's entry.
