@@ -95,3 +95,13 @@ pub fn hazard_ratios(
 ) -> List<GroupRatio> fails CannotEstimateRatios {
   ratios.hazard_ratios(groups, reference, kind, confidence)
 }
+
+// The same, but an item is only compared with the reference's items in its own stratum.
+pub fn hazard_ratios_stratified(
+  groups: [StratifiedGroup],
+  reference: Int,
+  kind: Str? = none,
+  confidence: Confidence = estimate.usual_confidence,
+) -> List<GroupRatio> fails CannotEstimateRatios {
+  ratios.hazard_ratios_stratified(groups, reference, kind, confidence)
+}

@@ -4,6 +4,7 @@ import ./distributions { normal_critical_value }
 import ./estimate { Confidence, usual_confidence }
 import ./log_rank { Group, counted_table }
 import ./risk { RiskTable }
+import ./strata { StratifiedGroup, split_into_strata }
 
 // `:finite(2.0)` means ending at twice the reference's rate. It's `:unbounded` if only the group
 // had an ending while both were at risk, and `:unknown` if neither did.
@@ -46,6 +47,25 @@ pub fn hazard_ratios(
   list_ratios(groups.map(group => group.name), sums, reference, confidence)
 }
 
+pub fn hazard_ratios_stratified(
+  groups: [StratifiedGroup],
+  reference: Int,
+  kind: Str? = none,
+  confidence: Confidence = usual_confidence,
+) -> List<GroupRatio> fails CannotEstimateRatios {
+  check_reference(reference, groups.size)
+
+  var totals = List.filled(groups.size, Sums {})
+  for stratum in split_into_strata(groups) {
+    reference_here = stratum.positions.find(reference) else continue
+    for i, sums in sums_against(stratum.groups, reference_here, kind) {
+      totals[stratum.positions[i]].add(sums)
+    }
+  }
+
+  list_ratios(groups.map(group => group.name), totals, reference, confidence)
+}
+
 fn check_reference(reference: Int, group_count: Int) fails CannotEstimateRatios {
   if group_count < 2 { fail :too_few_groups }
   if not (0 <= reference < group_count) { fail :no_such_reference }
@@ -53,6 +73,12 @@ fn check_reference(reference: Int, group_count: Int) fails CannotEstimateRatios 
 
 // A group's ratio is R/S, and the variance of its logarithm is V/(R·S). NOTES.md has the formulas.
 data Sums { r: F64 = 0.0, s: F64 = 0.0, v: F64 = 0.0 }
+
+fn Sums.add(edit self, other: Sums) {
+  @r += other.r
+  @s += other.s
+  @v += other.v
+}
 
 // Returns each group's sums, from just its items and the reference's. The reference's own are 0.
 fn sums_against(groups: [Group], reference: Int, kind: Str?) -> List<Sums> {

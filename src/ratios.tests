@@ -1,5 +1,11 @@
+import random
+
 import ./items { Item }
-import ./samples { different_mix, ended, two_regions, withdrawn, without_strata }
+import ./samples {
+  GroupCount, all_orders, chained_groups, different_mix, draw_items, ended, groups_that_never_meet,
+  in_one_stratum, in_stratum, kinds_and_late_entries, lists_in, scattered, scattered_labels,
+  two_regions, two_regions_and_a_lone_group, withdrawn, without_strata,
+}
 
 fn rounded(ratios: [GroupRatio]) -> List<Text> {
   ratios.map(group => {
@@ -63,6 +69,137 @@ test "a small ratio keeps its interval where only the factor is too large" {
 test "the reference has to be one of two or more groups" {
   groups = without_strata(two_regions())
   position = each(Int.min_value(), -1, 2, Int.max_value())
+  any_position = each(position, 0, 1)
+  count = each(0, 1)
   expect hazard_ratios(groups, position) fails :no_such_reference
-  expect hazard_ratios(groups[..each(0, 1)], each(position, 0, 1)) fails :too_few_groups
+  expect hazard_ratios(groups[..count], any_position) fails :too_few_groups
+  expect hazard_ratios_stratified(two_regions(), position) fails :no_such_reference
+  expect hazard_ratios_stratified(two_regions()[..count], any_position) fails :too_few_groups
+}
+
+test "with strata, groups that only differ in their mix have a ratio of 1" {
+  expect rounded(hazard_ratios_stratified(different_mix(), 1))
+    == ["A 1.0000, 0.6211 to 1.6099", "B 1.0000"]
+}
+
+test "a ratio adds up the strata, and one with a lone group adds nothing" {
+  groups = each(two_regions(), two_regions_and_a_lone_group())
+  expect rounded(hazard_ratios_stratified(groups, 1)) == ["A 2.2500, 0.2642 to 19.1631", "B 1.0000"]
+  expect rounded(hazard_ratios_stratified(groups, 0)) == ["A 1.0000", "B 0.4444, 0.0522 to 3.7853"]
+  expect rounded(hazard_ratios_stratified(groups, 1, confidence: 0.8))[0]
+    == "A 2.2500, 0.5545 to 9.1298"
+}
+
+test "a kind and late entry work within each stratum" {
+  expect rounded(hazard_ratios_stratified(kinds_and_late_entries(), 1, "broke"))
+    == ["A 3.0000, 0.3121 to 28.8406", "B 1.0000"]
+}
+
+test "a group that never meets the reference has an unknown ratio" {
+  expect rounded(hazard_ratios_stratified(chained_groups(), 0))
+    == ["A 1.0000", "B 0.3333, 0.0186 to 5.9678", "C unknown"]
+  expect rounded(hazard_ratios_stratified(groups_that_never_meet(), 1)) == ["A unknown", "B 1.0000"]
+}
+
+// Returns R, S and V as NOTES.md words them, counting the items one by one.
+fn plain_sums(
+  groups: [StratifiedGroup],
+  group: Int,
+  reference: Int,
+  kind: Str?,
+) -> (F64, F64, F64) {
+  var r = 0.0, s = 0.0, v = 0.0
+  for label in scattered_labels {
+    lists = lists_in(groups, label)
+    for time in 0..15 {
+      at_risk = lists.map(items => F64(items.count(item => item.is_at_risk(time))))
+      endings = lists.map(items => F64(items.count(item => {
+        item.exit == time and item.outcome is :ended(own) and own == (kind else own)
+      })))
+
+      (a, m, b, n) = (endings[group], at_risk[group], endings[reference], at_risk[reference])
+      if a + b == 0.0 { continue }
+
+      r += a * n / (m + n)
+      s += b * m / (m + n)
+      v += (a * m * (n - b) + b * n * (m - a)) / (m + n).powi(2)
+    }
+  }
+
+  (r, s, v)
+}
+
+fn expect_as_modeled(groups: [StratifiedGroup], reference: Int, kind: Str?) {
+  ratios = hazard_ratios_stratified(groups, reference, kind, 0.99)
+  expect ratios.map(group => group.name) == groups.map(group => group.name)
+  for i, GroupRatio { ratio, interval, .. } in ratios {
+    (r, s, v) = plain_sums(groups, i, reference, kind)
+    if i == reference {
+      expect ratio == :finite(1.0) and interval is none
+    } else if s == 0.0 {
+      expect ratio == (if r == 0.0 { :unknown } else { :unbounded }) and interval is none
+    } else if r == 0.0 {
+      expect ratio == :finite(0.0) and interval is none
+    } else {
+      expect ratio is :finite(value) and (value / (r / s)).is_near(1.0, 1e-13)
+      expect (interval is none) == (v == 0.0)
+      if interval is some(edges) {
+        reach = 2.575829303548901 * (v / (r * s)).sqrt()
+        expect edges.low.ln().is_near((r / s).ln() - reach, 1e-12)
+        expect edges.high.ln().is_near((r / s).ln() + reach, 1e-12)
+      }
+    }
+  }
+}
+
+test "ratios match the plain formulas" (count: GroupCount, size: u8, seed: u64) {
+  var rng = random.new(seed)
+  groups = scattered(edit rng, draw_items(edit rng, size), count)
+  expect_as_modeled(groups, rng.below(count), each(none, "broke"))
+}
+
+test "one stratum gives the same ratios as no strata, to the last digit" (
+  count: GroupCount,
+  size: u8,
+  seed: u64,
+) {
+  var rng = random.new(seed)
+  groups = scattered(edit rng, draw_items(edit rng, size), count)
+  reference = rng.below(count)
+  kind: Str? = each(none, "broke")
+  expect hazard_ratios_stratified(in_one_stratum(groups, ""), reference, kind, 0.9)
+    == hazard_ratios(without_strata(groups), reference, kind, 0.9)
+}
+
+test "a stratum of one group's items changes no ratio" (count: GroupCount, size: u8, seed: u64) {
+  var rng = random.new(seed)
+  var groups = scattered(edit rng, draw_items(edit rng, size), count)
+  reference = rng.below(count)
+  before = hazard_ratios_stratified(groups, reference)
+  groups[rng.below(count)].items += in_stratum("x lone", draw_items(edit rng, 50))
+  expect hazard_ratios_stratified(groups, reference) == before
+}
+
+test "the order of the items and the groups changes no ratio" (size: u8, seed: u64) {
+  var rng = random.new(seed)
+  groups = scattered(edit rng, draw_items(edit rng, size), 3)
+  first = hazard_ratios_stratified(groups, 0)
+  for order in all_orders(3) {
+    reordered = order.map(i => StratifiedGroup { ..groups[i], items: groups[i].items.reversed() })
+    reference = order.find(0) else panic("each position is in an order")
+    expect hazard_ratios_stratified(reordered, reference) == order.map(i => first[i])
+  }
+}
+
+test "an interval is finite and holds its ratio, at any confidence" (size: u8, seed: u64) {
+  var rng = random.new(seed)
+  groups = scattered(edit rng, draw_items(edit rng, size), 3)
+  confidence =
+    Confidence.of(each(5e-324, 1e-16, 0.95, 1.0 - F64.epsilon() / 2.0)) else panic("is valid")
+  for group in hazard_ratios_stratified(groups, 0, none, confidence) {
+    if group.interval is some(interval) {
+      expect group.ratio is :finite(ratio)
+        and 0.0 <= interval.low <= ratio <= interval.high < F64.infinity()
+    }
+  }
 }
