@@ -2,7 +2,7 @@
 // mistake that the code shares with the formulas in the other tests.
 
 import random
-import survival { Curve, Estimate, Group, Item }
+import survival { Curve, Estimate, Group, Item, StratifiedGroup, StratifiedItem }
 
 // Each day, a part breaks with a chance of 6%, or else wears out with a chance of 4%. Half of the
 // parts are first looked at late, and are never seen if they've ended by then.
@@ -55,4 +55,57 @@ test "groups that are alike give a p-value under 0.05 about 5% of the time" {
   }
 
   expect 29 <= false_alarms <= 71
+}
+
+// Each day, a subscriber leaves with this chance. Nobody is followed for more than 30 days.
+fn draw_region(
+  edit rng: random.Rng,
+  region: Str,
+  size: Size,
+  percent: Int,
+) -> List<StratifiedItem> {
+  List.filled_by(size, _ => {
+    var life = 1
+    while rng.below(100) >= percent { life += 1 }
+
+    last_seen = 1 + rng.below(30)
+    outcome: survival.Outcome = if life > last_seen { :withdrawn } else { :ended("canceled") }
+    StratifiedItem { stratum: region, item: Item(0, min(life, last_seen), outcome) }
+  })
+}
+
+// Subscribers leave faster in the north, where most of the first plan is sold. Within a region, the
+// first plan's rate is `ratio` times the second's.
+fn draw_plans(edit rng: random.Rng, ratio: Int) -> List<StratifiedGroup> {
+  first =
+    draw_region(edit rng, "north", 80, 15 * ratio) + draw_region(edit rng, "south", 20, 2 * ratio)
+  second = draw_region(edit rng, "north", 20, 15) + draw_region(edit rng, "south", 80, 2)
+  [
+    StratifiedGroup { name: "first", items: first },
+    StratifiedGroup { name: "second", items: second },
+  ]
+}
+
+test "plans that only differ in their mix are a false alarm 5% of the time, if there are strata" {
+  var rng = random.new(3), with_strata = 0, without = 0
+  for _ in 0..1000 {
+    plans = draw_plans(edit rng, 1)
+    if survival.compare_stratified(plans).overall.p_value < 0.05 { with_strata += 1 }
+
+    pooled = plans.map(plan => Group { name: plan.name, items: plan.items.map(each => each.item) })
+    if survival.compare(pooled).p_value < 0.05 { without += 1 }
+  }
+
+  expect 29 <= with_strata <= 71
+  expect without > 950
+}
+
+test "a ratio's 95% interval holds the truth about 95% of the time" {
+  var rng = random.new(4), held = 0
+  for _ in 0..1000 {
+    interval = survival.hazard_ratios_stratified(draw_plans(edit rng, 2), 1)[0].interval
+    if interval is some(edges) and edges.low <= 2.0 <= edges.high { held += 1 }
+  }
+
+  expect 929 <= held <= 971
 }
