@@ -2,13 +2,16 @@
 
 import math
 import random
-import survival { Curve, Group, Item }
+import survival { Curve, Group, Item, StratifiedGroup, StratifiedItem }
 
 const size = 1_000_000
 
 data WrongAnswer { what: Text }
 
-fn check(what: Str, is_right: fn() -> Bool fails survival.CannotCompare) {
+fn check(
+  what: Str,
+  is_right: fn() -> Bool fails survival.CannotCompare | survival.CannotEstimateRatios,
+) {
   start = Clock.monotonic()
   if not is_right() { fail WrongAnswer { what } }
   Log.line("{what}: {(Clock.monotonic() - start).ms()} ms")
@@ -60,6 +63,35 @@ fn time_to_compare(group_count: Size) -> Duration {
   best
 }
 
+// The groups are alike. Each stratum has the same number of items from two neighboring groups.
+fn stratified(group_count: Size, stratum_count: Size) -> List<StratifiedGroup> {
+  var groups = List.filled_by(group_count, i => StratifiedGroup { name: "{i}", items: [] })
+  for i, item in spread_out(2, size) {
+    stratum = i / 2 % stratum_count
+    groups[(stratum + i % 2) % group_count].items.push(StratifiedItem {
+      stratum: "stratum {stratum}",
+      item,
+    })
+  }
+
+  groups
+}
+
+fn check_strata(group_count: Size, stratum_count: Size) {
+  groups = stratified(group_count, stratum_count)
+  check("{group_count} groups in {stratum_count} strata", () => {
+    comparison = survival.compare_stratified(groups)
+    comparison.strata.size == stratum_count
+      and comparison.overall.degrees_of_freedom == group_count - 1
+      and comparison.overall.p_value > 0.001
+  })
+
+  check("their ratios", () => {
+    survival.hazard_ratios_stratified(groups, 0, confidence: 0.999)[1].interval is some(interval)
+      and 0.5 < interval.low < 1.0 < interval.high < 2.0
+  })
+}
+
 fn main() {
   items = spread_out(1, size)
   check(
@@ -80,6 +112,16 @@ fn main() {
 
   groups = List.filled_by(10, i => Group { name: "{i}", items: spread_out(u64(i), size / 10) })
   check("ten groups", () => survival.compare(groups).p_value > 0.001)
+  check("their ratios", () => {
+    survival.hazard_ratios(groups, 0)
+      .all(group => group.ratio is :finite(x) and x.is_near(1.0, 0.03))
+  })
+
+  check_strata(2, 10)
+  check_strata(2, size / 2)
+
+  // A stratum should cost nothing for the groups that aren't in it.
+  check_strata(1000, size / 2)
 
   // Each ending should cost time in proportion to the number of groups, and not to its square.
   few = time_to_compare(10)
