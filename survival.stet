@@ -77,6 +77,10 @@ pub type GroupInStratum = stratified.GroupInStratum
 // stratum. The kind and the failures are as for `compare`.
 pub fn compare_stratified(groups: [StratifiedGroup], kind: Str? = none) -> StratifiedComparison
     fails CannotCompare {
+  claim never panics except [log_rank.statistic_is_not_a_number]
+  claim (fails :too_few_groups) == (groups.size < 2)
+  claim if succeeds { result.reports_on(groups, kind) }
+
   stratified.compare_stratified(groups, kind)
 }
 
@@ -93,6 +97,13 @@ pub fn hazard_ratios(
   kind: Str? = none,
   confidence: Confidence = estimate.usual_confidence,
 ) -> List<GroupRatio> fails CannotEstimateRatios {
+  claim never panics
+  claim (fails :too_few_groups) == (groups.size < 2)
+  claim succeeds == (groups.size >= 2 and 0 <= reference < groups.size)
+  claim if succeeds {
+    ratios.are_ratios_of(result, groups.map(group => group.name), reference)
+  }
+
   ratios.hazard_ratios(groups, reference, kind, confidence)
 }
 
@@ -103,5 +114,12 @@ pub fn hazard_ratios_stratified(
   kind: Str? = none,
   confidence: Confidence = estimate.usual_confidence,
 ) -> List<GroupRatio> fails CannotEstimateRatios {
+  claim never panics
+  claim (fails :too_few_groups) == (groups.size < 2)
+  claim succeeds == (groups.size >= 2 and 0 <= reference < groups.size)
+  claim if succeeds {
+    ratios.are_ratios_of(result, groups.map(group => group.name), reference)
+  }
+
   ratios.hazard_ratios_stratified(groups, reference, kind, confidence)
 }

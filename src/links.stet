@@ -2,6 +2,8 @@
 
 must not panic
 
+import ./risk { is_rising }
+
 // For j < i, links[i][j] is minus the covariance of those two groups' endings, so it's never
 // negative. A group's variance is the sum of its links to all the others.
 pub type Links = List<List<F64>>
@@ -18,6 +20,11 @@ pub fn no_links(group_count: Size) -> Links {
 
 // Adds the links among some of the groups, given where each of those is in the total.
 pub fn add_links(edit total: Links, some_links: Links, positions: [Int]) {
+  proved require is_triangle(total, total.size) and is_triangle(some_links, positions.size)
+  proved require is_rising(positions) and every position in positions { 0 <= position < total.size }
+
+  claim is_triangle(total, (old total).size)
+
   for i, row in some_links {
     for j, link in row { total[positions[i]][positions[j]] += link }
   }

@@ -12,6 +12,8 @@ pub type HazardRatio = finite(F64) | unbounded | unknown
 
 HazardRatio is Shown {
   fn text(self) -> Text {
+    claim never panics
+
     match self {
       :finite(value) => "{value}"
       :unbounded => "unbounded"
@@ -24,10 +26,20 @@ pub data RatioInterval { low: F64, high: F64 }
 
 pub data GroupRatio { name: Text, ratio: HazardRatio, interval: RatioInterval? = none }
 
+// Whether each group has its own line, in order, and the reference's is 1 with no interval.
+pub spec fn are_ratios_of(ratios: [GroupRatio], names: [Text], reference: Int) -> Bool {
+  ratios.size == names.size and every i, group in ratios {
+    group.name == names[i]
+      and (i != reference or (group.ratio == :finite(1.0) and group.interval is none))
+  }
+}
+
 pub type CannotEstimateRatios = too_few_groups | no_such_reference
 
 CannotEstimateRatios is Shown {
   fn text(self) -> Text {
+    claim never panics
+
     match self {
       :too_few_groups => "hazard ratios need at least two groups"
       :no_such_reference => "there's no group at the reference's position, counting from 0"
@@ -41,6 +53,12 @@ pub fn hazard_ratios(
   kind: Str? = none,
   confidence: Confidence = usual_confidence,
 ) -> List<GroupRatio> fails CannotEstimateRatios {
+  claim (fails :too_few_groups) == (groups.size < 2)
+  claim succeeds == (groups.size >= 2 and 0 <= reference < groups.size)
+  claim if succeeds {
+    are_ratios_of(result, groups.map(group => group.name), reference)
+  }
+
   check_reference(reference, groups.size)
 
   sums = sums_against(groups, reference, kind)
@@ -53,6 +71,12 @@ pub fn hazard_ratios_stratified(
   kind: Str? = none,
   confidence: Confidence = usual_confidence,
 ) -> List<GroupRatio> fails CannotEstimateRatios {
+  claim (fails :too_few_groups) == (groups.size < 2)
+  claim succeeds == (groups.size >= 2 and 0 <= reference < groups.size)
+  claim if succeeds {
+    are_ratios_of(result, groups.map(group => group.name), reference)
+  }
+
   check_reference(reference, groups.size)
 
   var totals = List.filled(groups.size, Sums {})
@@ -82,6 +106,10 @@ fn Sums.add(edit self, other: Sums) {
 
 // Returns each group's sums, from just its items and the reference's. The reference's own are 0.
 fn sums_against(groups: [Group], reference: Int, kind: Str?) -> List<Sums> {
+  proved require 0 <= reference < groups.size
+
+  claim result.size == groups.size
+
   baseline = counted_table(groups[reference].items, kind)
   List.filled_by(groups.size, i => {
     if i == reference { return Sums {} }
@@ -116,6 +144,10 @@ fn list_ratios(
   reference: Int,
   confidence: Confidence,
 ) -> List<GroupRatio> {
+  proved require sums.size == names.size
+
+  claim are_ratios_of(result, names, reference)
+
   critical_value = normal_critical_value(confidence)
   List.filled_by(names.size, i => {
     if i == reference { return GroupRatio { name: names[i], ratio: :finite(1.0) } }
