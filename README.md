@@ -2,7 +2,8 @@
 
 A Stet package that estimates how long things last, such as subscriptions, machine parts or support
 tickets, while many of them are still going. It gives at-risk tables, Kaplan-Meier curves with
-confidence bands, medians, the cumulative share of each kind of ending, and log-rank comparisons.
+confidence bands, medians, the cumulative share of each kind of ending, and log-rank comparisons and
+hazard ratios, with or without strata.
 
 Add it to your program with `stet add PATH_TO_THIS_FOLDER local/survival`, and then:
 
@@ -87,6 +88,86 @@ A million items take under a second for a curve, or for a comparison of ten grou
 time grows with the number of items times the number of groups. Its last step takes time that grows
 with the cube of the number of groups, and memory that grows with the square. That's about 10
 seconds and 130 MB for 4,000 groups.
+
+## Comparing like with like, and saying by how much
+Two plans that are alike in each region can look different if they're sold in different mixes. Give
+each item a stratum, and it's only compared with items of that stratum.
+
+```stet
+import local/survival { Item, StratifiedGroup, StratifiedItem }
+
+fn main() {
+  basic = [
+    StratifiedItem { stratum: "north", item: Item(0, 1, :ended("canceled")) },
+    StratifiedItem { stratum: "north", item: Item(0, 3, :ended("canceled")) },
+    StratifiedItem { stratum: "south", item: Item(0, 2, :ended("canceled")) },
+    StratifiedItem { stratum: "south", item: Item(0, 6, :withdrawn) },
+  ]
+
+  family = [
+    StratifiedItem { stratum: "north", item: Item(0, 2, :ended("canceled")) },
+    StratifiedItem { stratum: "north", item: Item(0, 3, :withdrawn) },
+    StratifiedItem { stratum: "south", item: Item(0, 5, :ended("canceled")) },
+    StratifiedItem { stratum: "south", item: Item(0, 6, :withdrawn) },
+  ]
+
+  groups = [
+    StratifiedGroup { name: "basic", items: basic },
+    StratifiedGroup { name: "family", items: family },
+  ]
+
+  comparison = survival.compare_stratified(groups)
+  Console.print("p = {comparison.overall.p_value.to_fixed(2)}")  // p = 0.45
+  for stratum in comparison.strata {
+    for group in stratum.groups {
+      endings = "{group.observed} ended, {group.expected.to_fixed(2)} expected"
+      Console.print("{stratum.label}, {group.name}: {endings}")
+    }
+  }
+
+  // The reference is groups[1], so "basic" ends at 2.25 times the rate of "family".
+  for group in survival.hazard_ratios_stratified(groups, reference: 1) {
+    match group.ratio {
+      :finite(ratio) => Console.print("{group.name}: {ratio.to_fixed(2)}")  // 2.25 and 1.00
+      :unbounded | :unknown => Console.print("{group.name}: {group.ratio}")
+    }
+
+    if group.interval is some(interval) {
+      Console.print("{interval.low.to_fixed(2)} to {interval.high.to_fixed(2)}")  // 0.26 to 19.16
+    }
+  }
+}
+```
+
+| Call | What it gives |
+|-|-|
+| `compare_stratified(groups, kind)` | `overall`, which is like `compare`'s result, and `strata`, in the order of their labels. Each has its `label` and the `groups` with items there, each with its `position`, `name`, `observed` and `expected`. |
+| `hazard_ratios(groups, reference, kind, confidence)` | Each group's `name`, Mantel-Haenszel `ratio` and `interval`, in the order given. It takes the same groups as `compare`. |
+| `hazard_ratios_stratified(groups, reference, kind, confidence)` | The same, for groups with strata. |
+
+A stratum's label is matched exactly, and can be empty. A group needn't have items in every stratum.
+`compare_stratified` fails as `compare` does, but a stratum that says nothing is no failure if
+another says something. Groups only add degrees of freedom by being at risk together in a stratum.
+
+`reference` is a position among the groups, and positions count from 0. Asking for ratios fails with
+`CannotEstimateRatios` if there are fewer than two groups, or else if there's no group there. Each
+ratio comes from just that group and the reference, and from the times when both are at risk:
+
+| Endings at those times | `ratio` | `interval` |
+|-|-|-|
+| In both | `:finite(x)`, where 2 means ending at twice the reference's rate | `low` and `high`, unless all the items at risk ended at each such ending's time, or `high` is too large for a float |
+| Only in the reference | `:finite(0.0)` | none |
+| Only in the group | `:unbounded` | none |
+| In neither | `:unknown` | none |
+
+The reference's own ratio is always `:finite(1.0)`, with no interval.
+
+**One ratio misleads when the effect changes with age.** If a plan loses more subscribers early and
+fewer later, its ratio can be near 1 though it's never like the other. Look at the curves too.
+
+A million items in two groups take about half a second for either call in ten strata, and about a
+second in 500,000 matched pairs. The ratios also take time for each of the reference's endings, once
+for each other group.
 
 ## What's proved
 **Counts**

@@ -1,6 +1,6 @@
 // The calls that users make, with each argument that they may leave out.
 
-import ./src/samples { Sketch, ended, items_of, treated, untreated }
+import ./src/samples { Sketch, ended, in_stratum, items_of, treated, untreated }
 
 // The trial, with the treated patients' withdrawals recorded as a second kind of ending.
 fn trial_with_losses() -> List<Group> {
@@ -46,6 +46,23 @@ test "the confidence is 95% if it's left out" {
   items = trial_with_losses()[0].items
   expect Curve(items).rows == Curve(items, 0.95).rows
   expect cumulative_shares(items) == cumulative_shares(items, 0.95)
+}
+
+test "strata and ratios pass on the kind and the confidence, or else use every kind and 95%" {
+  groups = trial_with_losses()
+  one_stratum =
+    groups.map(group => StratifiedGroup { name: group.name, items: in_stratum("", group.items) })
+  expect compare_stratified(one_stratum).overall == compare(groups)
+  expect compare_stratified(one_stratum, "broke").overall == compare(groups, "broke")
+
+  usual = hazard_ratios(groups, 0)
+  expect usual == hazard_ratios(groups, 0, none, 0.95)
+  expect usual == hazard_ratios_stratified(one_stratum, 0)
+
+  chosen = hazard_ratios(groups, 0, "broke", 0.5)
+  expect chosen != hazard_ratios(groups, 0, "broke")
+    and chosen != hazard_ratios(groups, 0, none, 0.5)
+  expect chosen == hazard_ratios_stratified(one_stratum, 0, "broke", 0.5)
 }
 
 test "a confidence has to be strictly between 0 and 1" {

@@ -10,9 +10,14 @@ stet new "$work/user" tool empty
 cd "$work/user"
 stet add "$package" local/survival
 
-# README.md's example prints what its comments say.
-awk '/^```/ { inside = ($0 == "```stet"); next } inside' "$package/README.md" > src/main.stet
-stet run src/main.stet > "$work/printed"
+# README.md's examples print what their comments say.
+run_example() {
+  awk -v wanted="$1" '/^```/ { inside = ($0 == "```stet" && ++seen == wanted); next } inside' \
+    "$package/README.md" > src/main.stet
+  stet run src/main.stet > "$work/printed"
+}
+
+run_example 1
 diff - "$work/printed" <<'END'
 2: 4 at risk, survival 0.75
 3: 2 at risk, survival 0.75
@@ -27,14 +32,31 @@ card failed: 0.25
 p = 0.30
 END
 
+run_example 2
+diff - "$work/printed" <<'END'
+p = 0.45
+north, basic: 2 ended, 1.33 expected
+north, family: 1 ended, 1.67 expected
+south, basic: 1 ended, 0.83 expected
+south, family: 1 ended, 1.17 expected
+basic: 2.25
+0.26 to 19.16
+family: 1.00
+END
+
 # Items, and every kind of result, can be compared with ==.
 cat > src/main.stet <<'END'
-import local/survival { Curve, Group, Item, RiskTable }
+import local/survival { Curve, Group, Item, RiskTable, StratifiedGroup, StratifiedItem }
 
 fn main() -> u8 {
   a = [Item(0, 2, :ended("broke")), Item(0, 3, :withdrawn)]
   b = [Item(0, 2, :ended("broke")), Item(0, 4, :withdrawn)]
   groups = [Group { name: "a", items: a }, Group { name: "b", items: b }]
+  stratified = groups.map(group => StratifiedGroup {
+    name: group.name,
+    items: group.items.map(item => StratifiedItem { stratum: "", item }),
+  })
+
   is_right = a[0] == b[0]
     and RiskTable(a) != RiskTable(b)
     and Curve(a) != Curve(b)
@@ -42,6 +64,8 @@ fn main() -> u8 {
     and survival.cumulative_shares(a) == survival.cumulative_shares(a.reversed())
     and survival.cumulative_shares(a) != survival.cumulative_shares(b)
     and survival.compare(groups) == survival.compare(groups, "broke")
+    and survival.compare_stratified(stratified) == survival.compare_stratified(stratified, "broke")
+    and survival.hazard_ratios(groups, 0) == survival.hazard_ratios_stratified(stratified, 0)
 
   if is_right { 0 } else { 1 }
 }
