@@ -100,9 +100,7 @@ pub fn hazard_ratios(
   claim never panics
   claim (fails :too_few_groups) == (groups.size < 2)
   claim succeeds == (groups.size >= 2 and 0 <= reference < groups.size)
-  claim if succeeds {
-    ratios.are_ratios_of(result, groups.map(group => group.name), reference)
-  }
+  claim if succeeds { ratios.are_ratios_of(result, groups, reference, kind) }
 
   ratios.hazard_ratios(groups, reference, kind, confidence)
 }
@@ -118,7 +116,7 @@ pub fn hazard_ratios_stratified(
   claim (fails :too_few_groups) == (groups.size < 2)
   claim succeeds == (groups.size >= 2 and 0 <= reference < groups.size)
   claim if succeeds {
-    ratios.are_ratios_of(result, groups.map(group => group.name), reference)
+    ratios.are_stratified_ratios_of(result, groups, reference, kind)
   }
 
   ratios.hazard_ratios_stratified(groups, reference, kind, confidence)

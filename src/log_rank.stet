@@ -138,6 +138,10 @@ internal fn counted_table(items: [Item], kind: Str?) -> RiskTable {
     row.at_risk == items.count(item => item.is_at_risk(row.time))
   }
 
+  claim every item in items {
+    item.entry == 0 or any row in result.rows { row.time == item.entry }
+  }
+
   match kind {
     some(only) => RiskTable(items.map(item => item.counting_only(only)))
     none => RiskTable(items)

@@ -1,10 +1,13 @@
 // Mantel-Haenszel hazard ratios, which say how much faster a group ends than a reference group.
 
+part proofs/ratios
+
 import ./distributions { normal_critical_value }
 import ./estimate { Confidence, usual_confidence }
-import ./log_rank { Group, counted_table }
-import ./risk { RiskTable }
-import ./strata { StratifiedGroup, split_into_strata }
+import ./items { Item }
+import ./log_rank { Group, counted_table, counts_endings, is_counted }
+import ./risk { Counts, RiskTable, is_rising }
+import ./strata { StratifiedGroup, Stratum, split_into_strata }
 
 // `:finite(2.0)` means ending at twice the reference's rate. It's `:unbounded` if only the group
 // had an ending while both were at risk, and `:unknown` if neither did.
@@ -26,11 +29,76 @@ pub data RatioInterval { low: F64, high: F64 }
 
 pub data GroupRatio { name: Text, ratio: HazardRatio, interval: RatioInterval? = none }
 
-// Whether each group has its own line, in order, and the reference's is 1 with no interval.
-pub spec fn are_ratios_of(ratios: [GroupRatio], names: [Text], reference: Int) -> Bool {
-  ratios.size == names.size and every i, group in ratios {
-    group.name == names[i]
-      and (i != reference or (group.ratio == :finite(1.0) and group.interval is none))
+// Whether each group has its own line, in order, with the sort of ratio that its items call for.
+pub spec fn are_ratios_of(
+  ratios: [GroupRatio],
+  groups: [Group],
+  reference: Int,
+  kind: Str?,
+) -> Bool {
+  0 <= reference < groups.size and ratios.size == groups.size and every i, group in groups {
+    ratios[i].name == group.name
+      and if i == reference {
+        ratios[i].is_reference()
+      } else {
+        ratios[i].follows_from(
+          ends_beside(group.items, groups[reference].items, kind),
+          ends_beside(groups[reference].items, group.items, kind),
+        )
+      }
+  }
+}
+
+// The same, where an ending only counts beside an item of its own stratum.
+pub spec fn are_stratified_ratios_of(
+  ratios: [GroupRatio],
+  groups: [StratifiedGroup],
+  reference: Int,
+  kind: Str?,
+) -> Bool {
+  0 <= reference < groups.size and ratios.size == groups.size and every i, group in groups {
+    ratios[i].name == group.name
+      and if i == reference {
+        ratios[i].is_reference()
+      } else {
+        ratios[i].follows_from(
+          ends_beside_in_stratum(group, groups[reference], kind),
+          ends_beside_in_stratum(groups[reference], group, kind),
+        )
+      }
+  }
+}
+
+spec fn GroupRatio.is_reference(self) -> Bool { @ratio == :finite(1.0) and @interval is none }
+
+// The arguments say which of the two groups had an ending while the other was at risk.
+spec fn GroupRatio.follows_from(self, group_ends: Bool, reference_ends: Bool) -> Bool {
+  is_right_sort = match @ratio {
+    :finite(value) =>
+      reference_ends and value.is_finite() and value >= 0.0 and (value > 0.0) == group_ends
+    :unbounded => group_ends and not reference_ends
+    :unknown => not group_ends and not reference_ends
+  }
+
+  is_right_sort
+    and if @interval is some(edges) { group_ends and reference_ends and edges.high.is_finite() }
+}
+
+spec fn ends_beside(items: [Item], others: [Item], kind: Str?) -> Bool {
+  any item in items {
+    is_counted(item, kind) and any other in others { other.is_at_risk(item.exit) }
+  }
+}
+
+spec fn ends_beside_in_stratum(
+  group: StratifiedGroup,
+  others: StratifiedGroup,
+  kind: Str?,
+) -> Bool {
+  any each in group.items {
+    is_counted(each.item, kind) and any other in others.items {
+      other.stratum == each.stratum and other.item.is_at_risk(each.item.exit)
+    }
   }
 }
 
@@ -55,9 +123,7 @@ pub fn hazard_ratios(
 ) -> List<GroupRatio> fails CannotEstimateRatios {
   claim (fails :too_few_groups) == (groups.size < 2)
   claim succeeds == (groups.size >= 2 and 0 <= reference < groups.size)
-  claim if succeeds {
-    are_ratios_of(result, groups.map(group => group.name), reference)
-  }
+  claim if succeeds { are_ratios_of(result, groups, reference, kind) }
 
   check_reference(reference, groups.size)
 
@@ -73,21 +139,76 @@ pub fn hazard_ratios_stratified(
 ) -> List<GroupRatio> fails CannotEstimateRatios {
   claim (fails :too_few_groups) == (groups.size < 2)
   claim succeeds == (groups.size >= 2 and 0 <= reference < groups.size)
-  claim if succeeds {
-    are_ratios_of(result, groups.map(group => group.name), reference)
-  }
+  claim if succeeds { are_stratified_ratios_of(result, groups, reference, kind) }
 
   check_reference(reference, groups.size)
 
+  strata = split_into_strata(groups)
   var totals = List.filled(groups.size, Sums {})
-  for stratum in split_into_strata(groups) {
-    reference_here = stratum.positions.find(reference) else continue
-    for i, sums in sums_against(stratum.groups, reference_here, kind) {
-      totals[stratum.positions[i]].add(sums)
+  for done, stratum in strata {
+    invariant totals.size == groups.size and every total in totals { total.are_within(max_total) }
+    invariant every i, group in groups {
+      i == reference
+        or totals[i].show(
+          ends_beside_among(group, groups[reference], kind, strata[..done]),
+          ends_beside_among(groups[reference], group, kind, strata[..done]),
+        )
+    }
+
+    sums = sums_in(stratum, reference, kind)
+    spec before = totals
+    add_sums(edit totals, sums, stratum.positions)
+    prove every i, group in groups {
+      i == reference
+        or totals[i].show(
+          before[i].r > 0.0 or ends_beside_in(stratum.label, group, groups[reference], kind),
+          before[i].s > 0.0 or ends_beside_in(stratum.label, groups[reference], group, kind),
+        )
+    } by {
+      stratum_agrees(groups, stratum, reference, kind, sums, i)
     }
   }
 
+  prove every group in groups {
+    ends_beside_among(group, groups[reference], kind, strata)
+        == ends_beside_in_stratum(group, groups[reference], kind)
+      and ends_beside_among(groups[reference], group, kind, strata)
+        == ends_beside_in_stratum(groups[reference], group, kind)
+  } by {
+    no_stratum_is_missed(group, groups[reference], kind, strata)
+    no_stratum_is_missed(groups[reference], group, kind, strata)
+  }
+
   list_ratios(groups.map(group => group.name), totals, reference, confidence)
+}
+
+// Returns the sums of the stratum's groups, which are all 0 if the reference has no items there.
+fn sums_in(stratum: Stratum, reference: Int, kind: Str?) -> List<Sums> {
+  proved require stratum.positions.size == stratum.groups.size
+
+  claim are_sums_in(result, stratum, reference, kind)
+
+  match stratum.positions.find(reference) {
+    some(here) => sums_against(stratum.groups, here, kind)
+    none => List.filled(stratum.groups.size, Sums {})
+  }
+}
+
+fn add_sums(edit totals: [Sums], sums: [Sums], positions: [Int]) {
+  proved require sums.size == positions.size and is_rising(positions)
+  proved require every position in positions { 0 <= position < totals.size }
+  proved require every total in totals { total.are_within(max_total) }
+  proved require every each in sums { each.are_within(max_in_stratum) }
+
+  claim every total in totals { total.are_within(max_total) }
+  claim are_added(old totals, totals, sums, positions)
+
+  for i, position in positions {
+    invariant every total in totals { total.are_within(max_total) }
+    invariant are_added(old totals, totals, sums, positions[..i])
+
+    totals[position].add(sums[i])
+  }
 }
 
 fn check_reference(reference: Int, group_count: Int) fails CannotEstimateRatios {
@@ -99,6 +220,11 @@ fn check_reference(reference: Int, group_count: Int) fails CannotEstimateRatios 
 data Sums { r: F64 = 0.0, s: F64 = 0.0, v: F64 = 0.0 }
 
 fn Sums.add(edit self, other: Sums) {
+  proved require @are_within(max_total) and other.are_within(max_in_stratum)
+
+  claim @are_within(max_total)
+  claim @show(old @r > 0.0 or other.r > 0.0, old @s > 0.0 or other.s > 0.0)
+
   @r += other.r
   @s += other.s
   @v += other.v
@@ -108,7 +234,7 @@ fn Sums.add(edit self, other: Sums) {
 fn sums_against(groups: [Group], reference: Int, kind: Str?) -> List<Sums> {
   proved require 0 <= reference < groups.size
 
-  claim result.size == groups.size
+  claim are_sums_of(result, groups, reference, kind)
 
   baseline = counted_table(groups[reference].items, kind)
   List.filled_by(groups.size, i => {
@@ -117,6 +243,8 @@ fn sums_against(groups: [Group], reference: Int, kind: Str?) -> List<Sums> {
     own = counted_table(groups[i].items, kind)
     (r, own_part) = weigh_endings(own, baseline)
     (s, baseline_part) = weigh_endings(baseline, own)
+    proof tables_agree(own, groups[i].items, baseline, groups[reference].items, kind)
+    proof tables_agree(baseline, groups[reference].items, own, groups[i].items, kind)
     Sums { r, s, v: own_part + baseline_part }
   })
 }
@@ -124,14 +252,22 @@ fn sums_against(groups: [Group], reference: Int, kind: Str?) -> List<Sums> {
 // Returns R, and the part of V that comes from the first table's endings. With the tables swapped,
 // that's S and the rest of V. Nothing is subtracted, so a sum is 0 only if all its terms are.
 fn weigh_endings(own: RiskTable, other: RiskTable) -> (F64, F64) {
+  claim is_within(result.0, max_in_stratum)
+  claim (result.0 > 0.0) == has_ending_beside(own.rows, other)
+
   var weight = 0.0, variance = 0.0
-  for row in own.rows {
+  for done, row in own.rows {
+    invariant is_within(weight, max_in_stratum)
+    invariant (weight > 0.0) == has_ending_beside(own.rows[..done], other)
+
     if row.ended == 0 { continue }
 
     beside = other.at(row.time)
     at_risk = F64(row.at_risk) + F64(beside.at_risk)
     outlasting = F64(beside.at_risk - beside.ended)
-    weight += F64(row.ended) * F64(beside.at_risk) / at_risk
+    term = F64(row.ended) * F64(beside.at_risk) / at_risk
+    prove if beside.at_risk == 0 { term == 0.0 } else { 1e-18 <= term <= 1e18 }
+    weight += term
     variance += F64(row.ended) * F64(row.at_risk) * outlasting / (at_risk * at_risk)
   }
 
@@ -144,9 +280,16 @@ fn list_ratios(
   reference: Int,
   confidence: Confidence,
 ) -> List<GroupRatio> {
-  proved require sums.size == names.size
+  proved require sums.size == names.size and every each in sums { each.are_within(max_total) }
 
-  claim are_ratios_of(result, names, reference)
+  claim result.size == names.size and every i, group in result {
+    group.name == names[i]
+      and if i == reference {
+        group.is_reference()
+      } else {
+        group.follows_from(sums[i].r > 0.0, sums[i].s > 0.0)
+      }
+  }
 
   critical_value = normal_critical_value(confidence)
   List.filled_by(names.size, i => {
@@ -161,6 +304,13 @@ fn list_ratios(
 }
 
 fn Sums.ratio(self) -> HazardRatio {
+  proved require @are_within(max_total)
+
+  claim if result is :finite(value) {
+    value.is_finite() and value >= 0.0 and (value > 0.0) == (@r > 0.0)
+  }
+
+  prove if @s > 0.0 { @r / @s <= max_total / @s <= max_total / 1e-18 }
   if @s > 0.0 { :finite(@r / @s) } else if @r > 0.0 { :unbounded } else { :unknown }
 }
 

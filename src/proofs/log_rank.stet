@@ -3,7 +3,7 @@
 part of log_rank
 
 // Whether each row has the endings that count at its time, and each of those has a row.
-spec fn counts_endings(table: RiskTable, items: [Item], kind: Str?) -> Bool {
+internal spec fn counts_endings(table: RiskTable, items: [Item], kind: Str?) -> Bool {
   (every row in table.rows {
     row.ended == items.count(item => is_counted(item, kind) and item.exit == row.time)
   })

@@ -1,0 +1,148 @@
+// Why a ratio is finite, and is 0, unbounded or unknown just when it should be.
+
+part of ratios
+
+// No sum can pass these. A term is under 1e18, which is lost in rounding when it's added to the
+// first, and a stratum's sum is lost in the same way beside the second.
+const max_in_stratum = 1e35
+const max_total = 1e53
+
+spec fn is_within(sum: F64, limit: F64) -> Bool { sum == 0.0 or 1e-18 <= sum <= limit }
+
+spec fn Sums.are_within(self, limit: F64) -> Bool { is_within(@r, limit) and is_within(@s, limit) }
+
+spec fn Sums.show(self, group_ends: Bool, reference_ends: Bool) -> Bool {
+  (@r > 0.0) == group_ends and (@s > 0.0) == reference_ends
+}
+
+spec fn has_ending_beside(rows: [Counts], other: RiskTable) -> Bool {
+  any row in rows { row.ended > 0 and other.at(row.time).at_risk > 0 }
+}
+
+spec fn counts_at_risk(table: RiskTable, items: [Item]) -> Bool {
+  (every row in table.rows {
+    row.at_risk == items.count(item => item.is_at_risk(row.time))
+  })
+    and (every item in items {
+      any row in table.rows { row.time == item.exit }
+    })
+    and every item in items {
+      item.entry == 0 or any row in table.rows { row.time == item.entry }
+    }
+}
+
+proof fn at_risk_between_rows(table: RiskTable, items: [Item], time: Int) {
+  require counts_at_risk(table, items), Int.min_value() <= time <= Int.max_value()
+
+  claim table.at(time).at_risk == items.count(item => item.is_at_risk(time))
+
+  spec next = table.rows.partition_point(row => row.time < time)
+  if time >= 0 and next < table.rows.size {
+    spec until = table.rows[next].time
+    prove every item in items {
+      not (time <= item.exit < until) and (item.entry == 0 or not (time <= item.entry < until))
+    }
+  }
+}
+
+proof fn tables_agree(own: RiskTable, items: [Item], other: RiskTable, others: [Item], kind: Str?) {
+  require counts_endings(own, items, kind), counts_at_risk(other, others)
+
+  claim has_ending_beside(own.rows, other) == ends_beside(items, others, kind)
+
+  prove every row in own.rows {
+    other.at(row.time).at_risk == others.count(item => item.is_at_risk(row.time))
+  } by {
+    at_risk_between_rows(other, others, row.time)
+  }
+}
+
+spec fn are_sums_of(sums: [Sums], groups: [Group], reference: Int, kind: Str?) -> Bool {
+  0 <= reference < groups.size and sums.size == groups.size and every i, group in groups {
+    sums[i].are_within(max_in_stratum)
+      and (i == reference
+        or sums[i].show(
+          ends_beside(group.items, groups[reference].items, kind),
+          ends_beside(groups[reference].items, group.items, kind),
+        ))
+  }
+}
+
+spec fn are_sums_in(sums: [Sums], stratum: Stratum, reference: Int, kind: Str?) -> Bool {
+  match stratum.positions.find(reference) {
+    some(here) => are_sums_of(sums, stratum.groups, here, kind)
+    none => sums.size == stratum.groups.size
+      and every each in sums { each.r == 0.0 and each.s == 0.0 }
+  }
+}
+
+spec fn are_added(before: [Sums], after: [Sums], sums: [Sums], positions: [Int]) -> Bool {
+  after.size == before.size
+    and positions.size <= sums.size
+    and (every position, total in after {
+      positions.has(position) or identical(total, before[position])
+    })
+    and every i, position in positions {
+      0 <= position < after.size
+        and after[position].show(
+          before[position].r > 0.0 or sums[i].r > 0.0,
+          before[position].s > 0.0 or sums[i].s > 0.0,
+        )
+    }
+}
+
+spec fn ends_beside_in(
+  label: Str,
+  group: StratifiedGroup,
+  others: StratifiedGroup,
+  kind: Str?,
+) -> Bool {
+  ends_beside(group.items_in(label), others.items_in(label), kind)
+}
+
+proof fn stratum_agrees(
+  groups: [StratifiedGroup],
+  stratum: Stratum,
+  reference: Int,
+  kind: Str?,
+  sums: [Sums],
+  position: Int,
+) {
+  require stratum.is_part_of(groups), are_sums_in(sums, stratum, reference, kind)
+  require 0 <= reference < groups.size, 0 <= position < groups.size
+
+  spec group_ends = ends_beside_in(stratum.label, groups[position], groups[reference], kind)
+  spec reference_ends = ends_beside_in(stratum.label, groups[reference], groups[position], kind)
+
+  claim position == reference or match stratum.positions.find(position) {
+    some(i) => sums[i].show(group_ends, reference_ends)
+    none => not group_ends and not reference_ends
+  }
+
+  prove groups[position].is_in(stratum.label) or groups[position].items_in(stratum.label).is_empty()
+  prove groups[reference].is_in(stratum.label)
+    or groups[reference].items_in(stratum.label).is_empty()
+}
+
+spec fn ends_beside_among(
+  group: StratifiedGroup,
+  others: StratifiedGroup,
+  kind: Str?,
+  strata: [Stratum],
+) -> Bool {
+  any stratum in strata { ends_beside_in(stratum.label, group, others, kind) }
+}
+
+proof fn no_stratum_is_missed(
+  group: StratifiedGroup,
+  others: StratifiedGroup,
+  kind: Str?,
+  strata: [Stratum],
+) {
+  require every each in group.items {
+    any stratum in strata { stratum.label == each.stratum }
+  }
+
+  claim ends_beside_among(group, others, kind, strata)
+    == ends_beside_in_stratum(group, others, kind)
+}
