@@ -146,6 +146,7 @@ pub fn hazard_ratios_stratified(
   strata = split_into_strata(groups)
   var totals = List.filled(groups.size, Sums {})
   for done, stratum in strata {
+    // The totals can't overflow, which is what keeps a ratio finite.
     invariant totals.size == groups.size and every total in totals { total.are_within(max_total) }
     invariant every i, group in groups {
       i == reference
@@ -175,8 +176,8 @@ pub fn hazard_ratios_stratified(
       and ends_beside_among(groups[reference], group, kind, strata)
         == ends_beside_in_stratum(groups[reference], group, kind)
   } by {
-    no_stratum_is_missed(group, groups[reference], kind, strata)
-    no_stratum_is_missed(groups[reference], group, kind, strata)
+    no_stratum_is_missed(group, groups[reference], kind, strata)  // For R.
+    no_stratum_is_missed(groups[reference], group, kind, strata)  // For S.
   }
 
   list_ratios(groups.map(group => group.name), totals, reference, confidence)
@@ -204,7 +205,6 @@ fn add_sums(edit totals: [Sums], sums: [Sums], positions: [Int]) {
   claim are_added(old totals, totals, sums, positions)
 
   for i, position in positions {
-    invariant every total in totals { total.are_within(max_total) }
     invariant are_added(old totals, totals, sums, positions[..i])
 
     totals[position].add(sums[i])

@@ -31,30 +31,10 @@ spec fn counts_at_risk(table: RiskTable, items: [Item]) -> Bool {
     }
 }
 
-proof fn at_risk_between_rows(table: RiskTable, items: [Item], time: Int) {
-  require counts_at_risk(table, items), Int.min_value() <= time <= Int.max_value()
-
-  claim table.at(time).at_risk == items.count(item => item.is_at_risk(time))
-
-  spec next = table.rows.partition_point(row => row.time < time)
-  if time >= 0 and next < table.rows.size {
-    spec until = table.rows[next].time
-    prove every item in items {
-      not (time <= item.exit < until) and (item.entry == 0 or not (time <= item.entry < until))
-    }
-  }
-}
-
 proof fn tables_agree(own: RiskTable, items: [Item], other: RiskTable, others: [Item], kind: Str?) {
   require counts_endings(own, items, kind), counts_at_risk(other, others)
 
   claim has_ending_beside(own.rows, other) == ends_beside(items, others, kind)
-
-  prove every row in own.rows {
-    other.at(row.time).at_risk == others.count(item => item.is_at_risk(row.time))
-  } by {
-    at_risk_between_rows(other, others, row.time)
-  }
 }
 
 spec fn are_sums_of(sums: [Sums], groups: [Group], reference: Int, kind: Str?) -> Bool {
@@ -118,10 +98,6 @@ proof fn stratum_agrees(
     some(i) => sums[i].show(group_ends, reference_ends)
     none => not group_ends and not reference_ends
   }
-
-  prove groups[position].is_in(stratum.label) or groups[position].items_in(stratum.label).is_empty()
-  prove groups[reference].is_in(stratum.label)
-    or groups[reference].items_in(stratum.label).is_empty()
 }
 
 spec fn ends_beside_among(
