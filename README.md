@@ -203,6 +203,21 @@ for each other group.
   numbers is only tested.
 - It fails with `too_few_groups` exactly when there are fewer than two.
 
+**Strata**
+- Each item is put in the stratum with its label, under its own group, and in no other.
+- A stratified comparison lists each label once, in order. Under it are just the groups with items
+  there, in the order given, with the right `position`, `name` and `observed`.
+- Its totals list the groups in the order given, with the right `observed`, and it fails with
+  `too_few_groups` exactly when there are fewer than two.
+
+**Hazard ratios,** with or without strata
+- Asking for them fails exactly when there are fewer than two groups or none at the reference's
+  position, and the first of those is always `too_few_groups`.
+- They list the groups in the order given, and the reference's is 1 with no interval.
+- Any other is above 0, 0, unbounded or unknown just as the table above says. An ending only counts
+  for that if the other group has an item at risk then, in the same stratum.
+- A ratio that's a number is finite. Only one above 0 can have an interval, and its `high` is finite.
+
 **Panics**
 - No call panics, apart from the two checks below. This doesn't cover running out of memory or
   stack.
@@ -211,7 +226,8 @@ The proofs assume the claims of Stet's own libraries.
 
 ## What's checked at run time
 - A `confidence` that isn't strictly between 0 and 1 panics in the code that passes it.
-- `compare` panics if its statistic isn't a finite number. No input is known to cause that.
+- `compare` and `compare_stratified` panic if their statistic isn't a finite number. No input is
+  known to cause that.
 
 ## What's only tested
 - The values of the shares, all standard errors and bands, and a comparison's `expected`,
@@ -225,3 +241,11 @@ The proofs assume the claims of Stet's own libraries.
 - That a band is at the confidence that you asked for, holds its estimate and stays between 0 and 1.
 - That the order of the items doesn't change the shares or a comparison, and that the order of the
   groups only changes the order that they're listed in. Both are tested to the last digit.
+- With strata, all the same numbers of a comparison, and when it fails with `no_evidence`. Also a
+  ratio's size, its interval, and when a ratio above 0 has none. The tests use worked cases and plain
+  formulas, and simulations of plans that are sold in different mixes.
+- That a ratio's interval holds the ratio, and that its `low` and each `expected` are finite.
+- That adding a stratum with just one group's items changes no statistic, p-value or ratio, beyond
+  rounding.
+- That one stratum gives the same answers as none, and that the order of the items and the groups
+  doesn't change a stratified comparison or a ratio. Both are tested to the last digit.
