@@ -13,7 +13,7 @@ import ./risk { Counts, RiskTable, table_ignores_order }
 pub data CurveRow { counts: Counts, survival: Estimate }
 
 // It has a row for each row of the items' RiskTable, and is flat between them.
-pub type Curve { pub readonly rows: List<CurveRow> }
+pub type Curve { pub readonly rows: List<CurveRow>, confidence: Confidence }
   claim every j in 0..@rows.size {
     every i in 0..j { @rows[i].counts.time < @rows[j].counts.time }
   }
@@ -28,6 +28,11 @@ pub type Curve { pub readonly rows: List<CurveRow> }
   claim every i, row in @rows {
     is_step(survival_before(@rows, i), row.survival.value, row.counts, i + 1)
   }
+
+// Programs compared curves before those kept their confidence, and have to get the same answers.
+Curve is Equal {
+  fn equals(self, other: Self) -> Bool { @rows == other.rows }
+}
 
 pub spec fn survival_before(rows: [CurveRow], index: Int) -> F64 {
   if index == 0 { 1.0 } else { rows[index - 1].survival.value }
@@ -93,7 +98,7 @@ fn Curve.of_table(table: RiskTable, confidence: Confidence) -> Curve {
     rows.push(CurveRow { counts, survival: estimator.estimate(survival, standard_error) })
   }
 
-  Curve { rows }
+  Curve { rows, confidence }
 }
 
 // Returns the chance of lasting beyond a time, or none if the items weren't watched for that long.

@@ -168,6 +168,15 @@ test "more confidence takes a wider band" {
     and narrow.high < wide.high
 }
 
+test "curves are equal just when their rows are" {
+  expect Curve(treated(), 0.6) == Curve(treated(), 0.6)
+  expect Curve(treated(), 0.6) != Curve(treated(), 0.95)
+
+  // These have no bands, so the confidence doesn't show.
+  items = each(List<Item>(), [withdrawn(3)], [ended(2), Item(5, 7, :ended("broke"))])
+  expect Curve(items, 0.6) == Curve(items, 0.95)
+}
+
 fn Median.time_or_never(self) -> Int {
   if self is :reached(time) { time } else { Int.max_value() }
 }

@@ -60,6 +60,8 @@ fn main() -> u8 {
   is_right = a[0] == b[0]
     and RiskTable(a) != RiskTable(b)
     and Curve(a) != Curve(b)
+    and Curve(a, 0.6) != Curve(a)
+    and Curve(a[1..], 0.6) == Curve(a[1..])  // With no bands, the rows are the same.
     and Curve(a).median_interval() == Curve(b).median_interval()
     and survival.cumulative_shares(a) == survival.cumulative_shares(a.reversed())
     and survival.cumulative_shares(a) != survival.cumulative_shares(b)
