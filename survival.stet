@@ -26,6 +26,7 @@ pub type RiskTable = risk.RiskTable
 pub type Counts = risk.Counts
 
 // `Curve(items)` is their Kaplan-Meier curve, with its bands and its median.
+// `curve.outlook(age)` is the Curve for an item that has outlasted that age.
 pub type Curve = curve.Curve
 pub type CurveRow = curve.CurveRow
 pub type Median = curve.Median

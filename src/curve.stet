@@ -23,6 +23,7 @@ pub type Curve { pub readonly rows: List<CurveRow>, confidence: Confidence }
     every i in 0..j { @rows[j].survival.value <= @rows[i].survival.value }
   }
   claim every row in @rows { 0.0 <= row.survival.value <= 1.0 }
+  claim every row in @rows { row.counts.ended <= row.counts.at_risk }
 
   // Each value follows from the one before it and the row's counts.
   claim every i, row in @rows {
@@ -68,21 +69,27 @@ pub fn Curve.new(items: [Item], confidence: Confidence = usual_confidence) -> Cu
     any row in result.rows { row.counts.time == item.exit }
   }
 
-  Curve.of_table(RiskTable(items), confidence)
+  Curve.of_counts(RiskTable(items).rows, confidence)
 }
 
 // It sees only the counts, so the order of the items can't reach it.
-fn Curve.of_table(table: RiskTable, confidence: Confidence) -> Curve {
-  claim result.rows.map(row => row.counts) == table.rows
+fn Curve.of_counts(table: [Counts], confidence: Confidence) -> Curve {
+  proved require every j in 0..table.size {
+    every i in 0..j { table[i].time < table[j].time }
+  }
+
+  proved require every counts in table { counts.ended <= counts.at_risk }
+
+  claim result.rows.map(row => row.counts) == table
 
   estimator = Estimator(confidence)
 
   var rows = List<CurveRow>(), survival = 1.0, relative_variance = 0.0
-  for i, counts in table.rows {
+  for i, counts in table {
     invariant rows.size == i and identical(survival, survival_before(rows, i))
 
     // Each row so far has the table's counts.
-    invariant every j in 0..i { rows[j].counts == table.rows[j] }
+    invariant every j in 0..i { rows[j].counts == table[j] }
 
     // Its value follows from them.
     invariant every j, row in rows {
@@ -90,7 +97,7 @@ fn Curve.of_table(table: RiskTable, confidence: Confidence) -> Curve {
     }
 
     if counts.ended > 0 {
-      survival = after_last_row(survival, table.rows[..=i])
+      survival = after_last_row(survival, table[..=i])
       relative_variance += greenwood_term(counts)
     }
 
@@ -217,6 +224,19 @@ spec fn Curve.is_first_time(self, first: Median, has_fallen: fn(Estimate) -> Boo
 fn Curve.first_time(self, has_fallen: fn(Estimate) -> Bool) -> Median {
   row = @rows.first_where(row => has_fallen(row.survival)) else return :not_reached
   :reached(row.counts.time)
+}
+
+// Returns the curve for an item that's known to have outlasted an age, with times that count on
+// from that age. It's none if the age is negative, or no item was watched beyond it.
+pub fn Curve.outlook(self, age: Int) -> Curve? {
+  last = try @rows.last()
+  if not (0 <= age < last.counts.time) { return none }
+
+  // This starts again from the counts. Dividing by survival at the age wouldn't work where that's 0
+  // or too small for a float, and would let rounding decide the median.
+  later = @rows[@rows.partition_point(row => row.counts.time <= age)..]
+  table = later.map(row => Counts { ..row.counts, time: row.counts.time - age })
+  Curve.of_counts(table, @confidence)
 }
 
 // Survival once the first `count` rows have passed.
