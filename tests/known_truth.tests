@@ -46,6 +46,16 @@ test "95% bands hold the truth about 95% of the time" {
   expect 929 <= share_held <= 971
 }
 
+// These parts don't age, so their chance of lasting another 6 days is the same at any age.
+test "an outlook's 95% bands hold the truth about 95% of the time" {
+  var rng = random.new(5), held = 0
+  for _ in 0..1000 {
+    if holds(Curve(draw_parts(edit rng, 150)).outlook(5)?.at(6), 0.9.powi(6)) { held += 1 }
+  }
+
+  expect 929 <= held <= 971
+}
+
 test "groups that are alike give a p-value under 0.05 about 5% of the time" {
   var rng = random.new(2), false_alarms = 0
   for _ in 0..1000 {

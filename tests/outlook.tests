@@ -1,8 +1,9 @@
 // A curve's outlook at an age, as a user sees it.
 
-import survival { Curve, Estimate, Item, MedianInterval }
+import random
+import survival { Confidence, Curve, Estimate, Item, MedianInterval, Outcome }
 
-import /src/samples { ended, withdrawn }
+import /src/samples { Sketch, draw_items, ended, items_of, withdrawn }
 
 fn pumps() -> Curve {
   Curve([1, 2, 4, 6, 9].map(age => ended(age)) + [withdrawn(4), withdrawn(10)])
@@ -103,4 +104,112 @@ test "an outlook is at the curve's confidence" {
   narrow = outlook_at(Curve(items, 0.6), 1)
   expect has_spread(narrow.at(4), 0.0571, 0.5237, 0.6197)
   expect narrow.median_interval() == MedianInterval { low: :reached(7), high: :reached(7) }
+}
+
+type Age = Int where -1 <= it <= 14
+
+test "the chance and its standard error are what counting the items gives" (
+  sketches: List<Sketch>,
+  age: Age,
+) {
+  items = items_of(sketches)
+  curve = Curve(items)
+  expect (curve.outlook(age) is not none) == (age >= 0 and items.any(item => item.exit > age))
+  outlook = curve.outlook(age) else return
+
+  var chance = 1.0, greenwood_sum = 0.0
+  for further in -2..20 {
+    time = age + further
+    at_risk = F64(items.count(item => item.is_at_risk(time)))
+    endings = F64(items.count(item => item.exit == time and item.outcome is :ended(_)))
+    if further > 0 and endings > 0.0 {
+      chance *= 1.0 - endings / at_risk
+      if endings < at_risk { greenwood_sum += endings / (at_risk * (at_risk - endings)) }
+    }
+
+    if chance == 0.0 or items.any(item => item.exit >= time) {
+      expect outlook.at(further) is some(found)
+        and found.value.is_near(chance, 1e-12)
+        and found.standard_error.is_near(chance * greenwood_sum.sqrt(), 1e-12)
+    } else {
+      expect outlook.at(further) is none
+    }
+  }
+}
+
+test "the chance is the curve's later value, divided by its value at the age" (seed: u64) {
+  var rng = random.new(seed)
+  curve = Curve(draw_items(edit rng, 30))
+  for age in 0..14 {
+    outlook = curve.outlook(age) else continue
+    now = curve.at(age)?.value else panic("the age is before the last exit")
+    if now == 0.0 { continue }
+
+    for further in 0..15 {
+      match curve.at(age + further) {
+        some(later) => expect is_chance(outlook.at(further), later.value / now)
+        none => expect outlook.at(further) is none
+      }
+    }
+  }
+}
+
+// This is what users had to do by hand. It has no trace of the items that exit by the age.
+test "an outlook is the curve of the items that outlast the age, to the last digit" (
+  sketches: List<Sketch>,
+  confidence: Confidence,
+) {
+  items = items_of(sketches)
+  for age in 0..14 {
+    kept = items.filter(item => item.exit > age)
+    trimmed = kept.map(item => Item(max(item.entry - age, 0), item.exit - age, item.outcome))
+
+    outlook = Curve(items, confidence).outlook(age)
+    expect outlook == Curve(kept, confidence).outlook(age)
+    expect if kept.is_empty() { outlook is none } else { outlook == Curve(trimmed, confidence) }
+  }
+}
+
+test "an outlook's own outlook is the curve's at the sum of their ages" (sketches: List<Sketch>) {
+  curve = Curve(items_of(sketches), 0.6)
+  for age in 0..14 {
+    outlook = curve.outlook(age) else continue
+    for further in 0..14 {
+      expect outlook.outlook(further) == curve.outlook(age + further)
+    }
+  }
+}
+
+test "an outlook that stops at exactly one half has reached its median" {
+  for half in 1..100 {
+    early = List.filled_by(half % 7 + 1, age => ended(age))
+    late = List.filled_by(2 * half, i => if i < half { ended(i + 11) } else { withdrawn(999) })
+    outlook = outlook_at(Curve(early + late), 10)
+    expect outlook.median() == :reached(half) and outlook.at(half)?.value == 0.5
+  }
+}
+
+test "an outlook keeps its digits where the curve is too small for a float" {
+  // A third of those at risk end at each of 1, 2, 3 and on.
+  var items = List<Item>()
+  for entry in 0..2000 {
+    for outcome in [Outcome.ended("broke"), :withdrawn, :withdrawn] {
+      items.push(Item(entry, entry + 1, outcome))
+    }
+  }
+
+  curve = Curve(items)
+  expect curve.at(1990)?.value == 5e-324
+  outlook = outlook_at(curve, 1990)
+  expect is_chance(outlook.at(2), 4.0 / 9.0) and outlook.median() == :reached(2)
+}
+
+test "the largest ages and further times don't overflow" {
+  largest = Int.max_value()
+  curve = Curve([ended(1), ended(largest - 1), withdrawn(largest)])
+  expect is_chance(outlook_at(curve, 0).at(largest), 1.0 / 3.0)
+
+  outlook = outlook_at(curve, largest - 2)
+  expect outlook.at(Int.min_value()) == certain and outlook.median() == :reached(1)
+  expect outlook.at(2)?.value == 0.5 and outlook.at(largest) is none
 }
