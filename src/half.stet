@@ -17,8 +17,11 @@ pub fn on_true_side_of_half(survival: F64, rows: [Counts]) -> F64 {
   // Each row rounds twice, which near 0.5 adds up to half an epsilon. This allows twice that.
   if not survival.is_near(0.5, F64(rows.size) * F64.epsilon()) { return survival }
 
-  (numerator, denominator) = exact_survival(rows)
-  order = numerator.shl(1).compare(denominator)
+  order = quick_order(rows) else {
+    (numerator, denominator) = exact_survival(rows)
+    numerator.shl(1).compare(denominator)
+  }
+
   if order == 0 {
     0.5
   } else if order < 0 {
@@ -37,6 +40,22 @@ pub spec fn is_close_to(value: F64, product: F64, row_count: Int) -> Bool {
 }
 
 const just_over_half = 0.5 + F64.epsilon() / 2.0
+
+// Returns 1 if survival is surely over one half, and -1 if it's surely under. Rounding to 70 bits
+// nearly always settles that, far sooner than multiplying out the exact fraction does.
+fn quick_order(rows: [Counts]) -> Int? {
+  proved require every row in rows { row.ended <= row.at_risk }
+
+  one = i128(1) << 70
+
+  // Each row rounds down by less than 1, so the truth is from `low` to `low + rows.size`.
+  var low = one
+  for row in rows {
+    if row.ended > 0 { low = low * (row.at_risk - row.ended) / row.at_risk }
+  }
+
+  if low > one / 2 { 1 } else if low + rows.size < one / 2 { -1 } else { none }
+}
 
 // Returns survival as a numerator and a denominator.
 fn exact_survival(rows: [Counts]) -> (Nat, Nat) {

@@ -41,3 +41,25 @@ test "the worst rounding that the rows allow is corrected, and by as little as i
   expect on_true_side_of_half(0.5 - drift, over) == 0.5000000000000001
   expect on_true_side_of_half(0.5 + drift, over) == 0.5 + drift
 }
+
+test "with small counts, the quick order is right, and gives up only at one half" (
+  steps: List<(Few, Few)>,
+) {
+  rows = rows_of(steps.map(((survivors, ended)) => (survivors + 1, survivors + 1 + ended)))
+  (numerator, denominator) = exact_survival(rows)
+  expect (quick_order(rows) else 0) == numerator.shl(1).compare(denominator)
+}
+
+test "the quick order's own rounding never decides" {
+  halving = List.filled_by(1000, i => (1000 + i, 1001 + i))
+  expect quick_order(rows_of(halving)) is none
+
+  // These miss one half by about 1e-32, since n·n is 1 more than (n-1)·(n+1).
+  n = 10_000_000_000_000_000
+  over = rows_of([(n, n + 1), (n, 2 * (n - 1))])
+  under = rows_of([(n - 1, n), (n + 1, 2 * n)])
+  expect quick_order(over) is none and quick_order(under) is none
+  expect on_true_side_of_half(0.5, over) == just_over_half
+  expect on_true_side_of_half(just_over_half, under) == 0.5
+  expect on_true_side_of_half(0.5 - F64.epsilon(), under) == 0.5 - F64.epsilon()
+}

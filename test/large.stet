@@ -34,33 +34,52 @@ fn spread_out(seed: u64, count: Size) -> List<Item> {
   items
 }
 
-// This is a slow case for the median. Withdrawals and endings alternate, so no factors cancel, and
-// at time 668,448 the curve is just 2.2e-13 over one half (by mpmath), so they're all multiplied
-// out.
-fn grazing_one_half() -> List<Item> {
-  var items = List.filled(64_356, Item(0, 0, :ended("broke")))
-  for time in 1..=size - 64_356 {
+// These are slow cases for the median. After the exits at 0, withdrawals and endings alternate, so
+// no factors cancel.
+fn alternating(ended_at_zero: Size, withdrawn_at_zero: Size, last_exit: Int) -> List<Item> {
+  var items = List.filled(ended_at_zero, Item(0, 0, :ended("broke")))
+  items.grow_by(withdrawn_at_zero, Item(0, 0, :withdrawn))
+  for time in 1..=last_exit {
     items.push(Item(0, time, if time % 2 == 0 { :ended("broke") } else { :withdrawn }))
   }
 
   items
 }
 
-// Splits 50,000 items into groups. The quickest of three runs counts, in case the machine is busy.
+// The quickest of three runs counts, in case the machine is busy.
+fn best_time<E>(run: fn() fails E) -> Duration {
+  var best = 1h
+  for _ in 0..3 {
+    start = Clock.monotonic()
+    run()
+    best = min(best, Clock.monotonic() - start)
+  }
+
+  best
+}
+
+// An outlook and its median should take about as long as building the curve, or less.
+fn check_outlook(what: Str, items: [Item], age: Int, is_right: fn(Int) -> Bool) {
+  curve = Curve(items)
+  building = best_time(() => { _ = Curve(items) })
+  asking = best_time(() => {
+    if not (curve.outlook(age)?.median() is :reached(time) and is_right(time)) {
+      fail WrongAnswer { what }
+    }
+  })
+
+  Log.line("{what}: {asking.ms()} ms, and {building.ms()} ms for its curve")
+  if asking > building * 2 { fail WrongAnswer { what: "the time for {what}" } }
+}
+
+// Splits 50,000 items into groups.
 fn time_to_compare(group_count: Size) -> Duration {
   groups = List.filled_by(group_count, i => Group {
     name: "{i}",
     items: spread_out(u64(i), 50_000 / group_count),
   })
 
-  var best = 1h
-  for _ in 0..3 {
-    start = Clock.monotonic()
-    _ = survival.compare(groups)
-    best = min(best, Clock.monotonic() - start)
-  }
-
-  best
+  best_time(() => { _ = survival.compare(groups) })
 }
 
 // The groups are alike. Each stratum has the same number of items from two neighboring groups.
@@ -99,6 +118,8 @@ fn main() {
     () => Curve(items).median() is :reached(time) and (time - 500_000_000).abs() < 5_000_000,
   )
 
+  check_outlook("an outlook", items, 1_000_000, time => (time - 499_500_000).abs() < 5_000_000)
+
   left = Curve(items).at(500_000_000)?.value else fail WrongAnswer { what: "survival" }
   check("shares", () => {
     shares = survival.cumulative_shares(items)
@@ -129,6 +150,15 @@ fn main() {
   Log.line("50,000 items take {few} in 10 groups, and {many} in 1,000")
   if many > few * 150 { fail WrongAnswer { what: "the time for 1,000 groups" } }
 
-  grazing = grazing_one_half()
-  check("a median that needs exact arithmetic", () => Curve(grazing).median() == :reached(668_450))
+  // At time 637,046 this curve is 9.6e-18 over one half, so its factors are all multiplied out.
+  closest = alternating(73_952, 10_878, 900_085)
+  check("a median that needs exact arithmetic", () => Curve(closest).median() == :reached(637_048))
+
+  // At time 668,448 this one is 2.2e-13 over (by mpmath), which is still too close for floats.
+  grazing = alternating(64_356, 0, size - 64_356)
+  check("a median that grazes one half", () => Curve(grazing).median() == :reached(668_450))
+
+  // Here only the outlook grazes one half, since the curve has one more ending before it.
+  older = [Item(0, 0, :ended("broke"))] + grazing.map(item => Item(0, item.exit + 1, item.outcome))
+  check_outlook("an outlook that grazes one half", older, 0, time => time == 668_451)
 }
