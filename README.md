@@ -2,8 +2,8 @@
 
 A Stet package that estimates how long things last, such as subscriptions, machine parts or support
 tickets, while many of them are still going. It gives at-risk tables, Kaplan-Meier curves with
-confidence bands, medians, the cumulative share of each kind of ending, and log-rank comparisons and
-hazard ratios, with or without strata.
+confidence bands, medians, the outlook at any age, the cumulative share of each kind of ending, and
+log-rank comparisons and hazard ratios, with or without strata.
 
 Add it to your program with `stet add PATH_TO_THIS_FOLDER local/survival`, and then:
 
@@ -65,6 +65,7 @@ demo/main.stet is a longer example that prints full tables. Build it with
 | `Curve(items, confidence)` | `rows`, each with those `counts` and the `survival` beyond its time. Every kind of ending counts. |
 | `curve.at(time)` | The chance of lasting beyond that time. |
 | `curve.median()` | `:reached(time)` for the first time that survival is one half or less, or `:not_reached`. `median_interval()` gives a `low` and a `high` for it. |
+| `curve.outlook(age)` | The curve for an item that has outlasted that age, with times that count on from then. See below. |
 | `cumulative_shares(items, confidence)` | A Map from each kind of ending to its Aalen-Johansen curve, with `rows` and `at(time)`: the chance of having ended that way by then. |
 | `compare(groups, kind)` | Each group's `observed` and `expected` endings, with the log-rank `chi_square`, `degrees_of_freedom` and `p_value`. |
 
@@ -82,12 +83,56 @@ freedom. The p-value is the usual chi-square approximation, which is rough when 
 
 **With late entry, look at `at_risk`.** The curves are flat wherever nobody is at risk, and if all
 of a few early items end, survival is 0 from then on, however many enter later. To start from an age
-that you have enough data for, leave out the items that exit by then, and raise earlier entries to it.
+that you have enough data for, ask for the curve's outlook at that age. For shares or a comparison,
+leave out the items that exit by then, and raise earlier entries to it.
 
 A million items take under a second for a curve, or for a comparison of ten groups. A comparison's
 time grows with the number of items times the number of groups. Its last step takes time that grows
 with the cube of the number of groups, and memory that grows with the square. That's about 10
 seconds and 130 MB for 4,000 groups.
+
+## How long does it have left?
+A curve answers for a new item. For one that's known to have outlasted some age, ask for the curve's
+outlook at that age.
+
+```stet
+import local/survival { Curve, Item }
+
+fn main() {
+  broken = [1, 2, 4, 6, 9].map(years => Item(0, years, :ended("broke")))
+  curve = Curve(broken + [Item(0, 4, :withdrawn), Item(0, 10, :withdrawn)])
+
+  outlook = curve.outlook(3) else {
+    Console.print("No pump was watched for more than 3 years.")
+    return
+  }
+
+  // Times count on from 3 years old, so this is the chance of lasting beyond 5.
+  if outlook.at(2) is some(chance) {
+    Console.print("Another 2 years: {chance.value.to_fixed(2)}")  // 0.80
+    if chance.band is some(band) {
+      Console.print("{band.low.to_fixed(2)} to {band.high.to_fixed(2)}")  // 0.20 to 0.97
+    }
+  }
+
+  interval = outlook.median_interval()
+  Console.print("Median years left: {outlook.median()}")  // 6
+  Console.print("{interval.low} to {interval.high}")  // 1 to not reached
+}
+```
+
+An outlook is itself a `Curve`, with `rows`, `at`, `median` and `median_interval`, in which time 0 is
+now. It's at the curve's confidence, and comes from just the endings after the age, so one at exactly
+that age is in the past. Its chance is the curve's value that much later, divided by its value at the
+age. If the curve is already 0 there, the outlook starts afresh from 1, and falls with the endings of
+items that enter later.
+
+`outlook` returns none for a negative age, for an age at or beyond the last exit, and for a curve with
+no items.
+
+An outlook and its median take about as long as building the curve, or less. The exception is a chance
+that misses one half by less than about 1e-15, which can add a quarter of a second for a million items,
+in an outlook as in a curve.
 
 ## Comparing like with like, and saying by how much
 Two plans that are alike in each region can look different if they're sold in different mixes. Give

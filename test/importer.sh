@@ -34,6 +34,14 @@ END
 
 run_example 2
 diff - "$work/printed" <<'END'
+Another 2 years: 0.80
+0.20 to 0.97
+Median years left: 6
+1 to not reached
+END
+
+run_example 3
+diff - "$work/printed" <<'END'
 p = 0.45
 north, basic: 2 ended, 1.33 expected
 north, family: 1 ended, 1.67 expected
@@ -62,6 +70,7 @@ fn main() -> u8 {
     and Curve(a) != Curve(b)
     and Curve(a, 0.6) != Curve(a)
     and Curve(a[1..], 0.6) == Curve(a[1..])  // With no bands, the rows are the same.
+    and Curve(a).outlook(1) != Curve(b).outlook(1)
     and Curve(a).median_interval() == Curve(b).median_interval()
     and survival.cumulative_shares(a) == survival.cumulative_shares(a.reversed())
     and survival.cumulative_shares(a) != survival.cumulative_shares(b)
