@@ -7,7 +7,7 @@ must not panic
 import ./estimate { Confidence, Estimate, Estimator, usual_confidence }
 import ./half { is_close_to, on_true_side_of_half }
 import ./items { Item }
-import ./risk { Counts, RiskTable, table_ignores_order }
+import ./risk { Counts, RiskTable, is_event_time, table_ignores_order }
 
 // `survival` is the chance of lasting beyond the row's time, so it includes that time's endings.
 pub data CurveRow { counts: Counts, survival: Estimate }
@@ -64,6 +64,7 @@ Median is Shown {
 // Every kind of ending counts.
 pub fn Curve.new(items: [Item], confidence: Confidence = usual_confidence) -> Curve {
   claim result.rows.map(row => row.counts) == RiskTable(items).rows
+  claim result.confidence == confidence
   claim every row in result.rows { row.counts.is_true_of(items) }
   claim every item in items {
     any row in result.rows { row.counts.time == item.exit }
@@ -80,7 +81,7 @@ fn Curve.of_counts(table: [Counts], confidence: Confidence) -> Curve {
 
   proved require every counts in table { counts.ended <= counts.at_risk }
 
-  claim result.rows.map(row => row.counts) == table
+  claim result.rows.map(row => row.counts) == table and result.confidence == confidence
 
   estimator = Estimator(confidence)
 
@@ -229,14 +230,84 @@ fn Curve.first_time(self, has_fallen: fn(Estimate) -> Bool) -> Median {
 // Returns the curve for an item that's known to have outlasted an age, with times that count on
 // from that age. It's none if the age is negative, or no item was watched beyond it.
 pub fn Curve.outlook(self, age: Int) -> Curve? {
+  claim (result is not none) == (age >= 0 and @rows.any(row => row.counts.time > age))
+  claim if result is some(outlook) {
+    outlook.confidence == @confidence and outlook.rows.map(row => row.counts) == @counts_after(age)
+  }
+
   last = try @rows.last()
   if not (0 <= age < last.counts.time) { return none }
 
   // This starts again from the counts. Dividing by survival at the age wouldn't work where that's 0
   // or too small for a float, and would let rounding decide the median.
+  Curve.of_counts(@counts_after(age), @confidence)
+}
+
+// Returns the counts after an age, with times that count on from it.
+fn Curve.counts_after(self, age: Int) -> List<Counts> {
+  proved require age >= 0
+
+  spec past = @rows.size - result.size
+
+  claim past >= 0 and every i, row in @rows { (i < past) == (row.counts.time <= age) }
+  claim every i, counts in result {
+    counts == Counts { ..@rows[past + i].counts, time: @rows[past + i].counts.time - age }
+  }
+
   later = @rows[@rows.partition_point(row => row.counts.time <= age)..]
-  table = later.map(row => Counts { ..row.counts, time: row.counts.time - age })
-  Curve.of_counts(table, @confidence)
+  later.map(row => Counts { ..row.counts, time: row.counts.time - age })
+}
+
+// There's an outlook just when an item was watched beyond the age, and it counts every later exit.
+pub proof fn outlook_counts_the_items(items: [Item], confidence: Confidence, age: Int) {
+  spec found = Curve(items, confidence).outlook(age)
+
+  claim (found is not none) == (age >= 0 and items.any(item => item.exit > age))
+  claim if found is some(outlook) {
+    every row in outlook.rows {
+      row.counts.time > 0
+        and age + row.counts.time <= Int.max_value()
+        and Counts { ..row.counts, time: age + row.counts.time }.is_true_of(items)
+    }
+  }
+
+  claim if found is some(outlook) {
+    every item in items {
+      item.exit <= age or any row in outlook.rows { age + row.counts.time == item.exit }
+    }
+  }
+}
+
+// However the curve has fallen by the age, an item that has outlasted it is sure to be going now.
+pub proof fn outlook_starts_from_one(curve: Curve, age: Int, further: Int) {
+  require further <= 0
+
+  claim if curve.outlook(age) is some(outlook) {
+    outlook.at(further) == Estimate { value: 1.0, standard_error: 0.0 }
+  }
+}
+
+// An outlook never guesses at what comes after the last exit, unless its chance has reached 0.
+pub proof fn outlook_ends_at_last_exit(
+  items: [Item],
+  confidence: Confidence,
+  age: Int,
+  further: Int,
+) {
+  claim if Curve(items, confidence).outlook(age) is some(outlook) {
+    (outlook.at(further) is not none)
+      == (items.any(item => item.exit >= age + further)
+        or outlook.rows.any(row => row.survival.value == 0.0))
+  }
+}
+
+// Items that exit by the age make no difference to its outlook, even to the rounding.
+pub proof fn outlook_ignores_earlier_exits(items: [Item], confidence: Confidence, age: Int) {
+  spec outlasting = items.filter(item => item.exit > age)
+
+  claim identical(Curve(items, confidence).outlook(age), Curve(outlasting, confidence).outlook(age))
+
+  if age >= 0 { same_later_counts(items, outlasting, confidence, age) }
 }
 
 // Survival once the first `count` rows have passed.

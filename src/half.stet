@@ -51,6 +51,8 @@ fn quick_order(rows: [Counts]) -> Int? {
   // Each row rounds down by less than 1, so the truth is from `low` to `low + rows.size`.
   var low = one
   for row in rows {
+    invariant 0 <= low <= one
+
     if row.ended > 0 { low = low * (row.at_risk - row.ended) / row.at_risk }
   }
 

@@ -46,7 +46,7 @@ spec fn late_entries_at(items: [Item], time: Int) -> Int {
   items.count(item => item.entry > 0 and item.entry == time)
 }
 
-spec fn is_event_time(time: Int, items: [Item]) -> Bool {
+pub spec fn is_event_time(time: Int, items: [Item]) -> Bool {
   any item in items { item.exit == time or (item.entry > 0 and item.entry == time) }
 }
 
