@@ -59,7 +59,7 @@ proof fn same_later_counts(items: [Item], outlasting: [Item], confidence: Confid
   claim a == b
 
   later_counts_are_true(items, confidence, age)
-  later_counts_are_true(outlasting, confidence, age)
+  later_counts_are_true(outlasting, confidence, age)  // Each is right for its own items.
   same_tables_after(a, b, items, outlasting, age)
 }
 
