@@ -134,6 +134,9 @@ An outlook and its median take about as long as building the curve, or less. The
 that misses one half by less than about 1e-15, which can add a quarter of a second for a million items,
 in an outlook as in a curve.
 
+A curve keeps its confidence in a private field, so a pattern for one is `Curve { rows, .. }`. Two
+curves are `==` if their rows are.
+
 ## Comparing like with like, and saying by how much
 Two plans that are alike in each region can look different if they're sold in different mixes. Give
 each item a stratum, and it's only compared with items of that stratum.
@@ -234,6 +237,15 @@ for each other group.
 - The median is the first time that the curve's value is one half or less, and it's not reached
   exactly when there's no such time. Its interval is found in the same way from the band's edges.
 
+**Outlooks**
+- There's an outlook exactly when the age isn't negative and some item exits after it.
+- It has a row for each later exit, and none for the age itself or before. Each row's numbers are
+  what counting the items one by one would give, that long after the age.
+- All that's said under Survival holds for an outlook too, starting from 1. At a further time of 0 or
+  less, its chance is 1, with a standard error of 0 and no band.
+- Its `at` is none just when the time is beyond the last exit and its chance hasn't reached 0.
+- Items that exit at or before the age don't change the outlook, even in the last digit.
+
 **Shares**
 - There's a curve for each kind of ending that the items have, and for no other. It has a row for
   just the times of those endings, in order, with the right `at_risk` and `ended`.
@@ -280,7 +292,10 @@ The proofs assume the claims of Stet's own libraries.
   use the published results of a leukemia trial, plain textbook formulas on generated items in up to
   eight groups, and simulations that check that 95% bands hold the truth 95% of the time.
 - That a curve's rounding stays small over many rows, and never puts it on the wrong side of one
-  half. Near there, it's worked out as an exact fraction.
+  half. Near there, it's worked out in whole numbers, as an exact fraction if need be.
+- That an outlook's chance is the curve's later value divided by its value at the age, apart from
+  rounding, and that its standard errors and bands are those of a curve of the items that outlast the
+  age, at the same confidence.
 - That the shares and survival add up to 1 (apart from rounding), and that the kinds come in the
   order of their names.
 - That a band is at the confidence that you asked for, holds its estimate and stays between 0 and 1.
