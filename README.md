@@ -218,6 +218,9 @@ second in 500,000 matched pairs. The ratios also take time for each of the refer
 for each other group.
 
 ## What's proved
+The counts and the survival values are proved. How large a share, standard error, band, p-value or
+hazard ratio comes out is only tested, as the last section says.
+
 **Counts**
 - Every number in a risk table, at any moment, is what counting the items one by one would give. It
   has a row for each time of an exit or a late entry, and no others. A curve has the same counts.
@@ -228,18 +231,21 @@ for each other group.
 
 **Survival**
 - Survival never rises and stays between 0 and 1, rounding included.
-- Each value is the one before it, times the part of those at risk that didn't end, as floats work
-  that out. A value that's within rounding of one half may be moved toward one half, or just over it.
+- Each value is the one before it, times the fraction of those at risk that didn't end, apart from
+  rounding.
 - Survival never falls unless an item ends. It falls at every ending, for up to 10 million items at
   risk and 20 million rows, while it's at least 1e-50.
-- `curve.at` gives the latest row's estimate, or 1 before the first row. It's none just when there
-  are no rows, or the time is beyond the last one and survival isn't 0.
+- `curve.at` gives the estimate of the last row at or before that time, or 1 before the first row.
+  It's none just when there are no rows, or the time is beyond the last one and survival isn't 0.
 - The median is the first time that the curve's value is one half or less, and it's not reached
-  exactly when there's no such time. Its interval is found in the same way from the band's edges.
+  exactly when there's no such time. That rounding never changes the median is only tested.
+- The median's interval runs from the first time that the band's lower edge is one half or less to
+  the first time that its upper edge is. A drop to 0 has no band, and can start the interval but
+  can't end it.
 
 **Outlooks**
 - There's an outlook exactly when the age isn't negative and some item exits after it.
-- It has a row for each later exit, and none for the age itself or before. Each row's numbers are
+- It has a row for each later exit, and none for the age itself or before. Each row's counts are
   what counting the items one by one would give, that long after the age.
 - All that's said under Survival holds for an outlook too, starting from 1. At a further time of 0 or
   less, its chance is 1, with a standard error of 0 and no band.
@@ -250,29 +256,31 @@ for each other group.
 - There's a curve for each kind of ending that the items have, and for no other. It has a row for
   just the times of those endings, in order, with the right `at_risk` and `ended`.
 - A share never falls, and stays between 0 and 1. The code caps it at 1 against rounding.
-- A share's `at` gives the latest row's estimate, or 0 before the first row. It's none just when
-  `curve.at` is.
+- A share's `at` gives the estimate of the last row at or before that time, or 0 before the first
+  row. It's none just when `curve.at` is.
 
 **Comparisons**
 - A comparison lists the groups in the order given, and each one's `observed` is the number of its
   items that ended, or that ended in the `kind` that you named.
-- Naming a `kind` doesn't change how many are at risk in any row of a group's table. Using those
-  numbers is only tested.
-- It fails with `too_few_groups` exactly when there are fewer than two.
+- When you name a `kind`, an item that ends in another way is still counted as at risk until then.
+  That the test uses those counts correctly is only tested.
+- A comparison fails with `too_few_groups` exactly when there are fewer than two.
 
 **Strata**
-- Each item is put in the stratum with its label, under its own group, and in no other.
+- Each item is put in the stratum with its label, under its own group, and in no other. It's only
+  tested that the p-value and a ratio's size never compare items from different strata.
 - A stratified comparison lists each label once, in order. Under it are just the groups with items
   there, in the order given, with the right `position`, `name` and `observed`.
 - Its totals list the groups in the order given, with the right `observed`, and it fails with
   `too_few_groups` exactly when there are fewer than two.
 
 **Hazard ratios,** with or without strata
-- Asking for them fails exactly when there are fewer than two groups or none at the reference's
-  position, and the first of those is always `too_few_groups`.
+- Asking for them fails with `too_few_groups` if there are fewer than two groups. Otherwise it fails
+  just when there's no group at the reference's position.
 - They list the groups in the order given, and the reference's is 1 with no interval.
-- Any other is above 0, 0, unbounded or unknown just as the table above says. An ending only counts
-  for that if the other group has an item at risk then, in the same stratum.
+- Another group's ratio is above 0 if both it and the reference have endings, 0 if only the reference
+  has, unbounded if only the group has, and unknown if neither has. An ending counts only if the other
+  of the two has an item at risk then, in the same stratum.
 - A ratio that's a number is finite. Only one above 0 can have an interval, and its `high` is finite.
 
 **Panics**
