@@ -1,5 +1,76 @@
 # Reviews
 
+## 2027-01-07, a second review, at fb72f25
+One new bug, which is small and needs a lot of items. The code is the same as at the review below, and
+**that review's bug is still open and is the worse one:** an importer's `stet release` fails as before.
+
+### Bug: a share near 1 can get a standard error of 0, and a band with no width
+**Input.** About a million items, a few of them watched from the start and the rest entering late.
+All of them end, and just one ends in the second way.
+
+```stet
+import local/survival { Item }
+
+fn main() {
+  var items: List<Item> = [Item(0, 1, :ended("worn")), Item(0, 4, :ended("worn"))]
+  items.push(Item(2, 3, :ended("lost")))
+  for i in 0..1_000_000 { items.push(Item(2, 5 + i, :ended("worn"))) }
+
+  for kind, shares in survival.cumulative_shares(items) {
+    if shares.at(2_000_000) is some(share) { Console.print("{kind}: {share}") }
+  }
+}
+```
+
+**Right answer.** "worn" has a share of 0.9999995, a standard error of 6.1237e-7 and a band of about
+0.9999945 to 0.99999995. Survival is 0 by then, so the two shares add up to 1 and must have the same
+standard error, and the program itself gives 6.1237e-7 for "lost". The delta method, which README.md
+names, gives the same for "worn" when it's worked out to 60 digits. NOTES.md only lets a share's
+standard error lose its digits under about 1e-154.
+
+**What happened.** "worn" is reported as certain, while "lost" is only known to be 4e-8 to 5e-6:
+
+```
+worn: Estimate { value: 0.9999994999799884, standard_error: 0, band: some(Band { low: 0.9999994999799884, high: 0.9999994999799884 }) }
+```
+
+It errs in both directions. With 100,000 in place of the million, the standard error is 0.4% too
+large. It's 32% too large with 400,000, 58% too small with 500,000, and 0 with 750,000. In 18 random
+sets of a million late items, with 2 to 100 early ones and 1 or 10 rare endings, it was up to 9% off.
+It was right to four digits in six sets with no early items. The program does the same at aea9c29.
+
+The share itself is right to ten places, so this only hurts someone who works in parts per million.
+
+### For the owner to decide
+1. **A comparison of many groups is slow even with few items.** `compare_stratified` took 20 s for
+   50,000 items in matched pairs among 5,000 groups, and their ratios took under 0.1 s. README.md says
+   that this time grows with the cube of the number of groups.
+2. **`stet publish` passes, but with two warnings.** Programs that trust the published package will
+   still have to prove the claims that they rely on, and tests/outlook.tests won't run for its users,
+   since it has `import /src/samples`.
+3. **Items, curves and medians can't go straight into JSON.** An importer has to copy them into its own
+   types first. The spec doesn't ask for more.
+
+### What was tried
+The review below checked values on up to 150 items. This one checked them on large inputs, from
+programs that import the package, against a separate model with 60 digits.
+- Curves and shares, with their standard errors, on ten sets of 10,000 to a million items: a rare kind
+  of ending, few early items, entries that keep coming, and survival down to 1e-22 and beyond. About
+  one row in 1,000 was compared, and the last 49. Only the bug above showed.
+- Comparisons, with and without strata: one item beside a million, two pairs of large groups that only
+  one item links, a chain of 201 groups, and a p-value of 1e-250. The degrees of freedom all matched,
+  and no statistic was off by more than 1e-6.
+- A million times chosen to upset a sort or a hash: multiples of 2^40, a cluster with one outlier at
+  the largest Int, powers of two, and saw-tooth orders. Each run took under a second. A million items
+  in strata with 200-byte labels, or nearly one stratum each, took under 1.5 s a call.
+- An importer's own tests on 100,000 items, which were quick. Curves in constants, in tasks and in
+  generic code, `must not panic` in the caller, and another package that wraps this one. Those that
+  were also tried at aea9c29 behaved alike. Editing an item or a curve from outside doesn't compile.
+- Confidences of 0, 1, 95 and NaN, which `Confidence.of` refuses, and from 5e-324 to just under 1.
+- The demo, built as README.md says.
+
+A wrapping package built for Python, JavaScript and wasm, but those builds weren't run.
+
 ## 2027-01-07, at 18c9133
 One bug, which stops importers from shipping. No wrong answer or panic was found.
 
