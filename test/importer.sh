@@ -6,15 +6,24 @@ package=$PWD
 work=$(mktemp -d)
 trap 'rm -rf "$work"' EXIT
 
-stet new "$work/user" tool empty
-cd "$work/user"
-stet add "$package" local/survival
+stet new "$work/empty" tool empty
+(cd "$work/empty" && stet add "$package" local/survival)
+
+# Makes its input the whole of a new program, and proves, releases and runs that.
+ship() (
+  echo "Shipping $1"
+  cp -R "$work/empty" "$work/$1"
+  cd "$work/$1"
+  cat > src/main.stet
+  stet prove
+  stet release
+  out/main > "$work/printed"
+)
 
 # README.md's examples print what their comments say.
 run_example() {
   awk -v wanted="$1" '/^```/ { inside = ($0 == "```stet" && ++seen == wanted); next } inside' \
-    "$package/README.md" > src/main.stet
-  stet run src/main.stet > "$work/printed"
+    "$package/README.md" | ship "example_$1"
 }
 
 run_example 1
@@ -53,7 +62,7 @@ family: 1.00
 END
 
 # Items, and every kind of result, can be compared with ==.
-cat > src/main.stet <<'END'
+ship equality <<'END'
 import local/survival { Curve, Group, Item, RiskTable, StratifiedGroup, StratifiedItem }
 
 fn main() -> u8 {
@@ -81,4 +90,3 @@ fn main() -> u8 {
   if is_right { 0 } else { 1 }
 }
 END
-stet run src/main.stet
