@@ -90,3 +90,77 @@ fn main() -> u8 {
   if is_right { 0 } else { 1 }
 }
 END
+
+# A release proves again the package's claims that its calls rely on, and those can fail there though
+# they pass here. So each call has to ship alone.
+ship_call() {
+  ship "$1" <<END
+import local/survival
+
+fn main() {
+  item = survival.Item(0, 2, :ended("broke"))
+  _ = $2
+}
+END
+}
+
+group='survival.Group { name: "a", items: [item] }'
+stratified='survival.StratifiedGroup {
+    name: "a",
+    items: [survival.StratifiedItem { stratum: "", item }],
+  }'
+
+ship_call table 'survival.RiskTable([item])'
+ship_call curve 'survival.Curve([item])'
+ship_call outlook 'survival.Curve([item]).outlook(1)'
+ship_call shares 'survival.cumulative_shares([item])'
+ship_call comparison "survival.compare(List.filled(2, $group)) catch _ { return }"
+ship_call ratios "survival.hazard_ratios(List.filled(2, $group), 0)"
+ship_call stratified "survival.compare_stratified(List.filled(2, $stratified)) catch _ { return }"
+ship_call stratified_ratios "survival.hazard_ratios_stratified(List.filled(2, $stratified), 0)"
+
+# A program with claims of its own relies on more of the package's. This one makes every call, on any
+# input.
+ship claims <<'END'
+import local/survival { Confidence, Curve, Group, Item, RiskTable, StratifiedGroup }
+
+must only panic explicitly
+
+pub fn at_risk(items: [Item], time: Int) -> Int {
+  claim never panics
+  claim result == items.count(item => item.is_at_risk(time))
+
+  RiskTable(items).at(time).at_risk
+}
+
+pub fn chance(items: [Item], confidence: Confidence, age: Int, further: Int) -> F64? {
+  claim never panics except ["deep recursion"]
+  claim if result is some(value) { 0.0 <= value <= 1.0 }
+
+  outlook = try Curve(items, confidence).outlook(age)
+  _ = (outlook.median(), outlook.median_interval())
+  outlook.at(further)?.value
+}
+
+pub fn share(items: [Item], kind: Str, time: Int) -> F64? {
+  claim never panics except ["deep recursion"]
+  claim if result is some(value) { 0.0 <= value <= 1.0 }
+
+  survival.cumulative_shares(items).get(kind)?.at(time)?.value
+}
+
+pub fn listed(groups: [Group]) -> (Int, Int) {
+  claim if succeeds { result == (groups.size, groups.size) }
+
+  (survival.compare(groups).groups.size, survival.hazard_ratios(groups, 0).size)
+}
+
+pub fn listed_with_strata(groups: [StratifiedGroup]) -> (Int, Int) {
+  claim if succeeds { result == (groups.size, groups.size) }
+
+  comparison = survival.compare_stratified(groups)
+  (comparison.overall.groups.size, survival.hazard_ratios_stratified(groups, 0).size)
+}
+
+fn main() {}
+END
