@@ -28,6 +28,8 @@
 13. Items that exit at or before an age make no difference to the outlook at that age, beyond
     rounding.
 14. Programs written before outlooks still build, and get the same answers.
+15. A program that's sound itself can be proved and released with the package, whichever calls it
+    uses, with no extra option and no edit to the package.
 
 ## Other rules
 - A late item isn't at risk at its entry: entering at 30 means "known to have outlasted 30". An item

@@ -295,6 +295,8 @@ The proofs assume the claims of Stet's own libraries.
   known to cause that.
 
 ## What's only tested
+- That a program that imports the package can be proved and released. The tests ship each example
+  above, a program for each call alone, and one whose own claims rely on every call.
 - The values of the shares, all standard errors and bands, and a comparison's `expected`,
   `chi_square`, `degrees_of_freedom` and `p_value`, and when it fails with `no_evidence`. The tests
   use the published results of a leukemia trial, plain textbook formulas on generated items in up to

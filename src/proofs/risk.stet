@@ -1,4 +1,7 @@
 // Why the risk table's running count is right.
+//
+// The lemmas that the code calls say that `time` fits in an Int. The prover infers that here, but
+// not when it proves them again for a program that imports the package.
 
 part of risk
 
@@ -19,7 +22,7 @@ spec fn at_risk_after(items: [Item], time: Int) -> Int {
 }
 
 proof fn reconciles(items: [Item], time: Int) {
-  require time >= 0
+  require 0 <= time <= Int.max_value()
 
   spec at_risk = items.count(item => item.is_at_risk(time))
   spec exits = endings_at(items, time) + withdrawals_at(items, time)
@@ -30,7 +33,7 @@ proof fn reconciles(items: [Item], time: Int) {
 
 // Nobody comes or goes between two event times, or before the first, or after the last.
 proof fn nothing_changes_before(items: [Item], times: [Int], next: Int, time: Int) {
-  require are_event_times(times, items), 0 <= next <= times.size, time >= 0
+  require are_event_times(times, items), 0 <= next <= times.size, 0 <= time <= Int.max_value()
   require next == 0 or times[next - 1] < time
   require next == times.size or time <= times[next]
 
