@@ -2,16 +2,13 @@
 
 import math
 import random
-import survival { Curve, Group, Item, StratifiedGroup, StratifiedItem }
+import survival { Curve, Estimate, Group, Item, ShareCurve, StratifiedGroup, StratifiedItem }
 
 const size = 1_000_000
 
 data WrongAnswer { what: Text }
 
-fn check(
-  what: Str,
-  is_right: fn() -> Bool fails survival.CannotCompare | survival.CannotEstimateRatios,
-) {
+fn check<E>(what: Str, is_right: fn() -> Bool fails E) {
   start = Clock.monotonic()
   if not is_right() { fail WrongAnswer { what } }
   Log.line("{what}: {(Clock.monotonic() - start).ms()} ms")
@@ -111,6 +108,54 @@ fn check_strata(group_count: Size, stratum_count: Size) {
   })
 }
 
+// Two items are watched from the start, and the rest enter late. All but the rare ones end as
+// "worn".
+fn mostly_worn(late: Size, rare_kinds: [Str]) -> List<Item> {
+  [Item(0, 1, :ended("worn")), Item(0, 4, :ended("worn"))]
+    + rare_kinds.map(kind => Item(2, 3, :ended(kind)))
+    + List.filled_by(late, i => Item(2, 5 + i, :ended("worn")))
+}
+
+// The standard errors are in the order of the kinds' names, and are given to five digits.
+fn has_errors(shares: Map<Text, ShareCurve>, time: Int, errors: [F64]) -> Bool {
+  found = shares.filter_map((_, curve) => curve.at(time)?.standard_error)
+  found.size == errors.size and every i, error in errors { found[i].is_near(error, error * 1e-4) }
+}
+
+fn check_shares_near_one() {
+  check("a share near 1", () => {
+    shares = survival.cumulative_shares(mostly_worn(size, ["lost"]))
+    has_errors(shares, 2_000_000, [6.1237e-7, 6.1237e-7])
+      and shares["worn"].at(2_000_000) is some(last)
+      and last.value.is_near(0.9999995, 5e-9)
+      and last.band is some(band)
+      and band.low.is_near(0.9999945, 5e-8)
+      and band.high.is_near(0.99999995, 5e-9)
+      and has_errors(shares, 500_004, [6.1237e-7, 0.17678])
+      and shares["worn"].at(500_004) is some(halfway)
+      and halfway.value.is_near(0.75, 1e-6)
+      and has_errors(shares, 1_000_003, [6.1237e-7, 1.0000e-6])
+      and shares["worn"].at(1_000_003) is some(one_left)
+      and one_left.value.is_near(0.999999, 5e-8)
+  })
+
+  for (late, error) in [(500_000, 1.2247e-6), (400_000, 1.5309e-6), (10, 0.049593)] {
+    check("the same with {late} late items", () => {
+      has_errors(survival.cumulative_shares(mostly_worn(late, ["lost"])), 2_000_000, [error, error])
+    })
+  }
+
+  check("the same with three kinds", () => {
+    shares = survival.cumulative_shares(mostly_worn(size, ["lost", "stolen", "stolen"]))
+    has_errors(shares, 2_000_000, [6.1237e-7, 1.0000e-6, 1.3693e-6])
+  })
+
+  check("the same with one kind", () => {
+    survival.cumulative_shares(mostly_worn(size, []))["worn"].at(2_000_000)
+      == Estimate { value: 1.0, standard_error: 0.0 }
+  })
+}
+
 fn main() {
   items = spread_out(1, size)
   check(
@@ -130,6 +175,8 @@ fn main() {
         (_, curve) => curve.at(500_000_000) is some(share) and share.value.is_near(0.0005, 0.00015)
       )
   })
+
+  check_shares_near_one()
 
   groups = List.filled_by(10, i => Group { name: "{i}", items: spread_out(u64(i), size / 10) })
   check("ten groups", () => survival.compare(groups).p_value > 0.001)
