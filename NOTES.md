@@ -30,6 +30,8 @@
 14. Programs written before outlooks still build, and get the same answers.
 15. A program that's sound itself can be proved and released with the package, whichever calls it
     uses, with no extra option and no edit to the package.
+16. A share's standard error is right however near to 1 the share is, within the limits that
+    README.md gives.
 
 ## Other rules
 - A late item isn't at risk at its entry: entering at 30 means "known to have outlasted 30". An item
@@ -43,7 +45,7 @@
 - Before time 0, nobody is at risk, survival is 1 and every share is 0.
 - With no items, the tables are empty, the median is not reached and a curve's `at` returns none.
 - Survival that's too small for a float (under about 1e-308) loses its digits. It may come to 0, or
-  stop just over it. A share's standard error does so under about 1e-154.
+  stop just over it.
 - A share within about 1e-16 of 1 counts as 1 and has no band, though it keeps its standard error.
 - The median's interval runs from the first time that the band's lower edge is one half or less to
   the first time that its upper edge is. A drop to 0 has no band, so it can start that interval but

@@ -74,6 +74,10 @@ delta method's) and a `band` (log-log, and pointwise). A value of 0 or 1 has no 
 is 0.95 if you leave it out. It has to be strictly between 0 and 1, so check one that comes from
 outside with `Confidence.of(x)`.
 
+With about a million items or fewer, a share's standard error is within 0.1% of the delta method's
+exact value, however near to 1 the share is. But one under about 1e-154 loses its digits, since its
+square is too small for a float.
+
 Beyond the last exit, a curve's `at` returns none instead of guessing, unless survival has reached 0.
 
 `compare` counts every ending, unless you name a `kind`, and then it treats the others as
@@ -301,6 +305,8 @@ The proofs assume the claims of Stet's own libraries.
   `chi_square`, `degrees_of_freedom` and `p_value`, and when it fails with `no_evidence`. The tests
   use the published results of a leukemia trial, plain textbook formulas on generated items in up to
   eight groups, and simulations that check that 95% bands hold the truth 95% of the time.
+- That a share's standard error is within 0.1%. The tests use worked cases of up to a million items,
+  and ask for 11 digits on generated ones of up to 3,000, against a model with hundreds of digits.
 - That a curve's rounding stays small over many rows, and never puts it on the wrong side of one
   half. Near there, it's worked out in whole numbers, as an exact fraction if need be.
 - That an outlook's chance is the curve's later value divided by its value at the age, apart from

@@ -340,7 +340,7 @@ fn after_last_row(before: F64, rows: [Counts]) -> F64 {
 }
 
 // What one time's endings add to the variance of survival, divided by the square of survival.
-fn greenwood_term(counts: Counts) -> F64 {
+internal fn greenwood_term(counts: Counts) -> F64 {
   survivors = counts.at_risk - counts.ended
 
   // The formula divides by zero here. Survival is now 0, and so its variance is too.

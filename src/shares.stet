@@ -7,9 +7,10 @@ part proofs/shares
 
 must not panic
 
-import ./curve { Curve }
+import ./curve { Curve, CurveRow }
 import ./estimate { Confidence, Estimate, Estimator, usual_confidence }
 import ./items { Item }
+import ./spread { GreenwoodSum, Spread, greenwood_sums }
 
 // `ended` counts just this kind's endings, and `share` includes them.
 pub data ShareRow { time: Int, at_risk: Int, ended: Int, share: Estimate }
@@ -64,6 +65,7 @@ pub fn cumulative_shares(
   curve = Curve(items, confidence)
   estimator = Estimator(confidence)
   ended_so_far = running_endings(curve)
+  greenwood = greenwood_sums(curve)
   kinds = times_by_kind.keys().sorted()
 
   var by_kind = Map<Text, ShareCurve>()
@@ -77,7 +79,7 @@ pub fn cumulative_shares(
 
     times = times_by_kind[kind].sorted()
     proof are_in_curve(times, items, kind, curve)
-    shares = share_curve(times, curve, ended_so_far, estimator)
+    shares = share_curve(times, curve, ended_so_far, greenwood, estimator)
     proof counts_are_true(shares, times, items, kind, curve)
     by_kind[kind] = shares
   }
@@ -166,9 +168,10 @@ fn share_curve(
   times: [Int],
   curve: Curve,
   ended_so_far: [i128],
+  greenwood: [GreenwoodSum],
   estimator: Estimator,
 ) -> ShareCurve {
-  proved require ended_so_far.size == curve.rows.size
+  proved require ended_so_far.size == curve.rows.size and greenwood.size == curve.rows.size + 1
   proved require not times.is_empty()
     and times.is_sorted()
     and every time in times { has_row(curve, time) }
@@ -179,10 +182,10 @@ fn share_curve(
   runs = times.chunks_by(time => time)
   proof runs_of_sorted(times)
 
-  var rows = List<ShareRow>(), share = 0.0, spread = Spread {}
+  var rows = List<ShareRow>(), share = 0.0, spread = Spread(), passed = 0
   var own_endings = i128(0), is_only_kind = true
   for done, tied in runs {
-    invariant rows.size == done
+    invariant rows.size == done and 0 <= passed <= curve.rows.size
     invariant every j in 0..done {
       rows[j].time == runs[j][0] and rows[j].ended == runs[j].size and has_at_risk(curve, rows[j])
     }
@@ -200,30 +203,33 @@ fn share_curve(
 
     time = tied[0]
     index = curve.rows.partition_point(row => row.counts.time < time)
-    at_risk = curve.rows[index].counts.at_risk
+    CurveRow { counts, survival } = curve.rows[index]
+    at_risk = counts.at_risk
+    before = curve.after_rows(index).value
+
+    // The rows since this kind's last ending are passed in one step, since there may be many kinds.
+    lost = curve.after_rows(passed).value - before
+    spread.add_other_endings(lost, greenwood[index].since(greenwood[passed]))
+    spread.add_endings(counts, tied.size, before / F64(at_risk))
+    passed = index + 1
+
     own_endings += tied.size
     is_only_kind = is_only_kind and own_endings == ended_so_far[index]
 
     // While only one kind of ending has happened, its share is all that survival has lost. A
     // running sum would stop a little short of 1, with a band that's made of rounding errors.
     if is_only_kind {
-      survival = curve.rows[index].survival
       prove share <= 1.0 - survival.value <= 1.0
       share = 1.0 - survival.value
-      spread = Spread.of_complement(survival)
     } else {
-      before = curve.after_rows(index)
-      share = after_endings(share, before.value, at_risk, tied.size)
-      spread.add_endings(before, at_risk, tied.size)
+      share = after_endings(share, before, at_risk, tied.size)
     }
 
-    // Rounding can take a variance just under 0.
-    standard_error = max(spread.variance, 0.0).sqrt()
     rows.push(ShareRow {
       time,
       at_risk,
       ended: tied.size,
-      share: estimator.estimate(share, standard_error),
+      share: estimator.estimate(share, spread.standard_error(survival.value)),
     })
   }
 
@@ -237,29 +243,4 @@ fn after_endings(share: F64, survival: F64, at_risk: Size, ended: Size) -> F64 {
   claim share <= result <= 1.0
 
   min(share + survival / F64(at_risk) * F64(ended), 1.0)  // Rounding can take the sum just over.
-}
-
-// A share's variance, by the delta method. `coupling` is the share's covariance with survival,
-// divided by survival, which other kinds of ending leave as it is.
-type Spread { variance: F64 = 0.0, coupling: F64 = 0.0 }
-
-// For a share that's 1 minus survival.
-fn Spread.of_complement(survival: Estimate) -> Spread {
-  Spread { variance: survival.standard_error.powi(2), coupling: -variance_over_value(survival) }
-}
-
-// `before` is survival just before these endings.
-fn Spread.add_endings(edit self, before: Estimate, at_risk: Int, ended: Int) {
-  hazard = F64(ended) / F64(at_risk)
-  weight = before.value / F64(at_risk)  // What each item that's at risk stands for.
-
-  @variance += 2.0 * hazard * before.value * @coupling
-    + (hazard * before.standard_error).powi(2)
-    + weight * before.value * hazard * (1.0 - hazard)
-
-  @coupling += hazard * (variance_over_value(before) - weight)
-}
-
-fn variance_over_value(survival: Estimate) -> F64 {
-  if survival.value == 0.0 { 0.0 } else { survival.standard_error.powi(2) / survival.value }
 }

@@ -114,7 +114,7 @@ test "shares and their variances match the textbook's sums" (sketches: List<Sket
   }
 }
 
-test "a variance that rounds to under 0 still gives a standard error" {
+test "a variance that's too small for a float still gives a standard error" {
   // Survival is halved until its square is among the very smallest floats.
   for steps in 530..550 {
     var items = List<Item>()
