@@ -109,3 +109,17 @@ test "a standard error keeps its digits down to about 1e-154" {
   expect survival.cumulative_shares(items)["lost"].rows[0].share.standard_error < 1e-151
   expect_precise_shares(items)
 }
+
+test "a share that's short of 1 by 1e-15 keeps its band" {
+  steps = 40
+  items = halving(steps)
+    + [Item(steps, steps + 1, :ended("lost"))]
+    + List.filled_by(each(700, 1000), i => Item(steps, steps + 2 + i, :ended("worn")))
+
+  shares = survival.cumulative_shares(items)
+  expect shares["lost"].at(9999) is some(lost)
+    and shares["worn"].at(9999) is some(worn)
+    and worn.value.is_near(1.0 - lost.value, 2e-16)
+    and worn.band is some(band)
+    and band.low < worn.value < band.high
+}
