@@ -1,4 +1,4 @@
-// Shares keep their digits, however small their variances are beside the numbers that go into them.
+// Shares keep their digits, and so do their standard errors, however near to 1 they are.
 
 import big { Integer }
 import random
@@ -57,9 +57,16 @@ fn expect_precise_shares(items: [Item]) {
   for kind, curve in survival.cumulative_shares(items) {
     precise = precise_shares(items, kind)
     expect curve.rows.size == precise.size
-    for i, (_, variance) in precise {
+    for i, (share, variance) in precise {
+      found = curve.rows[i].share
       error = float_of(variance.abs()).sqrt()
-      expect curve.rows[i].share.standard_error.is_near(error, error * 1e-11)
+      expect found.standard_error.is_near(error, error * 1e-11)
+
+      // A band depends on how far the share is from 0 and from 1. Floats near 1 are 1.1e-16 apart.
+      value = float_of(share)
+      short_of_one = float_of(one().sub(share))
+      expect found.value.is_near(value, value * 1e-11)
+      expect (1.0 - found.value).is_near(short_of_one, short_of_one * 1e-11 + 1e-16)
     }
   }
 }
