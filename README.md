@@ -259,7 +259,7 @@ hazard ratio comes out is only tested, as the last section says.
 **Shares**
 - There's a curve for each kind of ending that the items have, and for no other. It has a row for
   just the times of those endings, in order, with the right `at_risk` and `ended`.
-- A share never falls, and stays between 0 and 1. The code caps it at 1 against rounding.
+- A share never falls, and stays between 0 and 1. The code holds it to both against rounding.
 - A share's `at` gives the estimate of the last row at or before that time, or 0 before the first
   row. It's none just when `curve.at` is.
 
@@ -307,6 +307,7 @@ The proofs assume the claims of Stet's own libraries.
   eight groups, and simulations that check that 95% bands hold the truth 95% of the time.
 - That a share's standard error is within 0.1%. The tests use worked cases of up to a million items,
   and ask for 11 digits on generated ones of up to 3,000, against a model with hundreds of digits.
+  Those also check the digits of a share's distance from 0 and from 1.
 - That a curve's rounding stays small over many rows, and never puts it on the wrong side of one
   half. Near there, it's worked out in whole numbers, as an exact fraction if need be.
 - That an outlook's chance is the curve's later value divided by its value at the age, apart from

@@ -64,7 +64,6 @@ pub fn cumulative_shares(
   times_by_kind = ending_times_by_kind(items)
   curve = Curve(items, confidence)
   estimator = Estimator(confidence)
-  ended_so_far = running_endings(curve)
   greenwood = greenwood_sums(curve)
   kinds = times_by_kind.keys().sorted()
 
@@ -79,7 +78,7 @@ pub fn cumulative_shares(
 
     times = times_by_kind[kind].sorted()
     proof are_in_curve(times, items, kind, curve)
-    shares = share_curve(times, curve, ended_so_far, greenwood, estimator)
+    shares = share_curve(times, curve, greenwood, estimator)
     proof counts_are_true(shares, times, items, kind, curve)
     by_kind[kind] = shares
   }
@@ -150,28 +149,14 @@ fn ending_times_by_kind(items: [Item]) -> Map<Text, List<Int>> {
   times_by_kind
 }
 
-// For each of the curve's rows, the endings of all kinds up to and including it.
-fn running_endings(curve: Curve) -> List<i128> {
-  claim result.size == curve.rows.size
-
-  var totals = List<i128>(), total = i128(0)
-  for row in curve.rows {
-    total += row.counts.ended
-    totals.push(total)
-  }
-
-  totals
-}
-
 // `times` has the sorted time of each ending of one kind, among the items that made the curve.
 fn share_curve(
   times: [Int],
   curve: Curve,
-  ended_so_far: [i128],
   greenwood: [GreenwoodSum],
   estimator: Estimator,
 ) -> ShareCurve {
-  proved require ended_so_far.size == curve.rows.size and greenwood.size == curve.rows.size + 1
+  proved require greenwood.size == curve.rows.size + 1
   proved require not times.is_empty()
     and times.is_sorted()
     and every time in times { has_row(curve, time) }
@@ -182,8 +167,8 @@ fn share_curve(
   runs = times.chunks_by(time => time)
   proof runs_of_sorted(times)
 
-  var rows = List<ShareRow>(), share = 0.0, spread = Spread(), passed = 0
-  var own_endings = i128(0), is_only_kind = true
+  // `others` is the share of all the other kinds, once `passed` of the curve's rows have passed.
+  var rows = List<ShareRow>(), share = 0.0, others = 0.0, spread = Spread(), passed = 0
   for done, tied in runs {
     invariant rows.size == done and 0 <= passed <= curve.rows.size
     invariant every j in 0..done {
@@ -193,41 +178,23 @@ fn share_curve(
     invariant 0.0 <= share <= 1.0
     invariant every row in rows { 0.0 <= row.share.value <= share }
 
-    // The only kind's share is no more than what survival has lost by any later time.
-    invariant done > 0 or share == 0.0
-    invariant if is_only_kind and done > 0 {
-      every row in curve.rows {
-        row.counts.time < runs[done - 1][0] or share <= 1.0 - row.survival.value
-      }
-    }
-
     time = tied[0]
     index = curve.rows.partition_point(row => row.counts.time < time)
     CurveRow { counts, survival } = curve.rows[index]
-    at_risk = counts.at_risk
     before = curve.after_rows(index).value
+    part = part_of_each(before, counts.at_risk)
 
     // The rows since this kind's last ending are passed in one step, since there may be many kinds.
     lost = curve.after_rows(passed).value - before
     spread.add_other_endings(lost, greenwood[index].since(greenwood[passed]))
-    spread.add_endings(counts, tied.size, before / F64(at_risk))
+    spread.add_endings(counts, tied.size, part)
+    others += lost + part * F64(counts.ended - tied.size)
+    share = after_endings(share, part * F64(tied.size), survival.value + others)
     passed = index + 1
-
-    own_endings += tied.size
-    is_only_kind = is_only_kind and own_endings == ended_so_far[index]
-
-    // While only one kind of ending has happened, its share is all that survival has lost. A
-    // running sum would stop a little short of 1, with a band that's made of rounding errors.
-    if is_only_kind {
-      prove share <= 1.0 - survival.value <= 1.0
-      share = 1.0 - survival.value
-    } else {
-      share = after_endings(share, before, at_risk, tied.size)
-    }
 
     rows.push(ShareRow {
       time,
-      at_risk,
+      at_risk: counts.at_risk,
       ended: tied.size,
       share: estimator.estimate(share, spread.standard_error(survival.value)),
     })
@@ -236,11 +203,23 @@ fn share_curve(
   ShareCurve { rows, known_until: curve.known_until() else never }
 }
 
-// The items at risk stand for equal parts of survival, and each ending adds its part to the share.
-fn after_endings(share: F64, survival: F64, at_risk: Size, ended: Size) -> F64 {
-  proved require 0.0 <= share <= 1.0 and 0.0 <= survival <= 1.0 and at_risk > 0
+// The items at risk stand for equal parts of survival.
+fn part_of_each(survival: F64, at_risk: Size) -> F64 {
+  proved require 0.0 <= survival <= 1.0 and at_risk > 0
+
+  claim 0.0 <= result <= 1.0
+
+  survival / F64(at_risk)
+}
+
+// The share has grown by `added`, and `rest` is what it now leaves of 1. Rounding builds up in both
+// sums, so the smaller one decides. That keeps the digits of a share near 1, which its band needs.
+fn after_endings(share: F64, added: F64, rest: F64) -> F64 {
+  proved require 0.0 <= share <= 1.0 and added >= 0.0
 
   claim share <= result <= 1.0
 
-  min(share + survival / F64(at_risk) * F64(ended), 1.0)  // Rounding can take the sum just over.
+  // The two sums round differently, and that mustn't make the share fall, or pass 1.
+  grown = if rest <= 0.5 { 1.0 - rest } else { share + added }
+  grown.clamp(share, 1.0)
 }
