@@ -168,13 +168,16 @@ test "more confidence takes a wider band" {
     and narrow.high < wide.high
 }
 
-test "curves are equal just when their rows are" {
+test "curves are equal just when their rows and their confidence are" {
   expect Curve(treated(), 0.6) == Curve(treated(), 0.6)
   expect Curve(treated(), 0.6) != Curve(treated(), 0.95)
 
-  // These have no bands, so the confidence doesn't show.
+  // These have no bands, so the confidence doesn't show in their rows.
   items = each(List<Item>(), [withdrawn(3)], [ended(2), Item(5, 7, :ended("broke"))])
-  expect Curve(items, 0.6) == Curve(items, 0.95)
+  expect Curve(items, 0.6).rows == Curve(items, 0.95).rows
+  expect Curve(items, 0.6) != Curve(items, 0.95)
+  expect Curve(items, 0.6) == Curve(items, 0.6)
+  expect Curve(items, 0.6) != Curve(items + [withdrawn(9)], 0.6)
 }
 
 fn Median.time_or_never(self) -> Int {

@@ -78,7 +78,8 @@ fn main() -> u8 {
     and RiskTable(a) != RiskTable(b)
     and Curve(a) != Curve(b)
     and Curve(a, 0.6) != Curve(a)
-    and Curve(a[1..], 0.6) == Curve(a[1..])  // With no bands, the rows are the same.
+    and Curve(a[1..], 0.6) != Curve(a[1..])  // With no bands, only the confidence differs.
+    and Curve(a, 0.95) == Curve(a.reversed())
     and Curve(a).outlook(1) != Curve(b).outlook(1)
     and Curve(a).median_interval() == Curve(b).median_interval()
     and survival.cumulative_shares(a) == survival.cumulative_shares(a.reversed())

@@ -106,6 +106,25 @@ test "an outlook is at the curve's confidence" {
   expect narrow.median_interval() == MedianInterval { low: :reached(7), high: :reached(7) }
 }
 
+test "curves whose outlooks have different bands aren't equal" {
+  items = [ended(2)] + [7, 8, 12].map(age => Item(5, age, :ended("broke")))
+  usual = Curve(items, 0.95)
+  narrow = Curve(items, 0.6)
+  expect has_spread(outlook_at(usual, 5).at(2), 0.2722, 0.0541, 0.9452)
+  expect has_spread(outlook_at(narrow, 5).at(2), 0.2722, 0.3882, 0.8405)
+  expect usual != narrow
+
+  for same in [Curve(items), Curve(items.reversed())] {
+    expect same == usual and outlook_at(same, 5) == outlook_at(usual, 5)
+  }
+}
+
+test "outlooks at different confidences aren't equal, even with no bands" {
+  usual = Curve([withdrawn(4)], 0.95)
+  narrow = Curve([withdrawn(4)], 0.6)
+  expect usual != narrow and outlook_at(usual, 1) != outlook_at(narrow, 1)
+}
+
 type Age = Int where -1 <= it <= 14
 
 test "the chance and its standard error are what counting the items gives" (
