@@ -310,6 +310,15 @@ pub proof fn outlook_ignores_earlier_exits(items: [Item], confidence: Confidence
   if age >= 0 { same_later_counts(items, outlasting, confidence, age) }
 }
 
+// Equal curves give the same answer to every question.
+pub proof fn equal_curves_agree(a: Curve, b: Curve, time: Int) {
+  require a == b
+
+  claim a.rows == b.rows and a.at(time) == b.at(time)
+  claim a.median() == b.median() and a.median_interval() == b.median_interval()
+  claim identical(a.outlook(time), b.outlook(time))
+}
+
 // Survival once the first `count` rows have passed.
 internal fn Curve.after_rows(self, count: Int) -> Estimate {
   require 0 <= count <= @rows.size
