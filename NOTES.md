@@ -1,12 +1,7 @@
 # Notes
 
 ## Open questions
-- **Is one exception to rule 14 acceptable?** An outlook's bands are at the curve's confidence, so a
-  Curve now keeps that in a private field. It can't be read back from the rows, since a curve that
-  drops straight to 0 has no bands, though its later outlooks do. Stet makes a record's pattern name
-  every field, so an old program that has the pattern `Curve { rows }` no longer builds, until it's
-  changed to `Curve { rows, .. }`. Reading `curve.rows` is unaffected. The only other way is to have
-  the caller pass the confidence again for each outlook, which the ticket doesn't ask for.
+None.
 
 ## Rules that must always hold
 1. The at-risk counts reconcile exactly with the entries, endings and withdrawals. No item is lost
@@ -27,11 +22,11 @@
 12. A ratio's interval holds the ratio, and every number returned is finite.
 13. Items that exit at or before an age make no difference to the outlook at that age, beyond
     rounding.
-14. Programs written before outlooks still build, and get the same answers.
-15. A program that's sound itself can be proved and released with the package, whichever calls it
+14. A program that's sound itself can be proved and released with the package, whichever calls it
     uses, with no extra option and no edit to the package.
-16. A share's standard error is right however near to 1 the share is, within the limits that
+15. A share's standard error is right however near to 1 the share is, within the limits that
     README.md gives.
+16. Curves that are equal give the same answer to every question, outlooks included.
 
 ## Other rules
 - A late item isn't at risk at its entry: entering at 30 means "known to have outlasted 30". An item
@@ -56,8 +51,6 @@
 - An outlook always starts from 1, even if the curve is 0 at that age, or too small for a float. If
   the outlook itself reaches 0, it stays there.
 - There's no outlook for a negative age, for an age at or beyond the last exit, or with no items.
-- Two curves are equal if their rows are, whatever their confidence. So two equal curves that drop
-  straight to 0 can still have outlooks with different bands.
 - Groups' names are only labels. Two groups with the same name are still two groups.
 - A stratum's label is matched by its exact text, and empty text is a label too. Strata are listed in
   the order of their labels' bytes, so "North" comes before "north", and "10" before "9".

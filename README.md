@@ -139,7 +139,7 @@ that misses one half by less than about 1e-15, which can add a quarter of a seco
 in an outlook as in a curve.
 
 A curve keeps its confidence in a private field, so a pattern for one is `Curve { rows, .. }`. Two
-curves are `==` if their rows are.
+curves, or two outlooks, are `==` just when both their rows and their confidence are.
 
 ## Comparing like with like, and saying by how much
 Two plans that are alike in each region can look different if they're sold in different mixes. Give
@@ -255,6 +255,8 @@ hazard ratio comes out is only tested, as the last section says.
   less, its chance is 1, with a standard error of 0 and no band.
 - Its `at` is none just when the time is beyond the last exit and its chance hasn't reached 0.
 - Items that exit at or before the age don't change the outlook, even in the last digit.
+- Curves that are `==` have the same outlook at every age. They also give the same answers for `rows`,
+  `at`, `median` and `median_interval`.
 
 **Shares**
 - There's a curve for each kind of ending that the items have, and for no other. It has a row for
@@ -313,6 +315,7 @@ The proofs assume the claims of Stet's own libraries.
 - That an outlook's chance is the curve's later value divided by its value at the age, apart from
   rounding, and that its standard errors and bands are those of a curve of the items that outlast the
   age, at the same confidence.
+- That two curves are `==` just when their rows and their confidence are.
 - That the shares and survival add up to 1 (apart from rounding), and that the kinds come in the
   order of their names.
 - That a band is at the confidence that you asked for, holds its estimate and stays between 0 and 1.

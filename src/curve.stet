@@ -30,10 +30,7 @@ pub type Curve { pub readonly rows: List<CurveRow>, confidence: Confidence }
     is_step(survival_before(@rows, i), row.survival.value, row.counts, i + 1)
   }
 
-// Programs compared curves before those kept their confidence, and have to get the same answers.
-Curve is Equal {
-  fn equals(self, other: Self) -> Bool { @rows == other.rows }
-}
+Curve is Equal
 
 pub spec fn survival_before(rows: [CurveRow], index: Int) -> F64 {
   if index == 0 { 1.0 } else { rows[index - 1].survival.value }
@@ -317,6 +314,11 @@ pub proof fn equal_curves_agree(a: Curve, b: Curve, time: Int) {
   claim a.rows == b.rows and a.at(time) == b.at(time)
   claim a.median() == b.median() and a.median_interval() == b.median_interval()
   claim identical(a.outlook(time), b.outlook(time))
+
+  // An outlook is made from just these.
+  prove identical(a.confidence, b.confidence)
+
+  if time >= 0 { prove identical(a.counts_after(time), b.counts_after(time)) }
 }
 
 // Survival once the first `count` rows have passed.
