@@ -176,6 +176,16 @@ fn main() {
       )
   })
 
+  // A kind should cost nothing for the other kinds' endings, or this would take hours.
+  each_its_own = List.filled_by(size, i => Item(0, i, :ended("kind {i}")))
+  check("shares of a million kinds", () => {
+    shares = survival.cumulative_shares(each_its_own)
+    shares.size == size and shares.all((_, curve) => {
+      share = curve.rows[0].share
+      share.value.is_near(1e-6, 1e-12) and share.standard_error.is_near(1e-6, 1e-12)
+    })
+  })
+
   check_shares_near_one()
 
   groups = List.filled_by(10, i => Group { name: "{i}", items: spread_out(u64(i), size / 10) })
