@@ -172,9 +172,12 @@ test "a stratum of one group's items changes no statistic" (
   }
 }
 
+// The large stratum comes before, between and after "north" and "south", since rounding differs
+// with the order, and can happen to cancel.
 test "a large stratum of one group doesn't round a small one's evidence away" {
   var groups = two_regions()
-  groups[each(0, 1)].items += in_stratum("lone", List.filled(100_000, ended(1)))
+  label = each("lone", "other", "west")
+  groups[each(0, 1)].items += in_stratum(label, List.filled(100_000, ended(1)))
   before = compare_stratified(two_regions()).overall.chi_square
   expect compare_stratified(groups).overall.chi_square.is_near(before, 1e-15)
 }
