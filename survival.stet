@@ -8,6 +8,7 @@ must only panic explicitly
 
 import ./src/curve
 import ./src/estimate
+import ./src/groups
 import ./src/items
 import ./src/log_rank
 import ./src/ratios
@@ -52,7 +53,7 @@ pub fn cumulative_shares(
   shares.cumulative_shares(items, confidence)
 }
 
-pub type Group = log_rank.Group
+pub type Group = groups.Group
 pub type GroupEndings = log_rank.GroupEndings
 pub type Comparison = log_rank.Comparison
 pub type CannotCompare = log_rank.CannotCompare

@@ -2,7 +2,7 @@
 
 must not panic
 
-import ./risk { is_rising }
+import ./rising { is_rising }
 
 // For j < i, links[i][j] is minus the covariance of those two groups' endings, so it's never
 // negative. A group's variance is the sum of its links to all the others.

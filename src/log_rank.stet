@@ -5,11 +5,11 @@ part proofs/log_rank
 import math
 
 import ./distributions { chi_square_tail }
+import ./groups { Group, counted_table, counts_endings, is_counted }
 import ./items { Item }
 import ./links { LinkSums, Links, is_triangle }
-import ./risk { RiskTable, is_rising }
-
-pub data Group { name: Text, items: List<Item> }
+import ./rising { is_rising }
+import ./risk { RiskTable }
 
 // `expected` is how many endings the group would have had if all the groups were alike.
 pub data GroupEndings { name: Text, observed: Int, expected: F64 }
@@ -32,10 +32,6 @@ spec fn are_endings_of(endings: [GroupEndings], groups: [Group], kind: Str?) -> 
     endings[i].name == group.name
       and endings[i].observed == group.items.count(item => is_counted(item, kind))
   }
-}
-
-internal spec fn is_counted(item: Item, kind: Str?) -> Bool {
-  item.outcome is :ended(own) and (kind is none or kind == own)
 }
 
 pub type CannotCompare = too_few_groups | no_evidence
@@ -75,7 +71,7 @@ internal fn gather_evidence(groups: [Group], kind: Str?) -> Evidence {
   claim result.tables.size == groups.size and is_triangle(result.links, groups.size)
 
   tables = groups.map(group => counted_table(group.items, kind))
-  times = ending_times(tables)
+  times = distinct_ending_times(tables)
 
   var endings = groups.map(group => GroupEndings { name: group.name, observed: 0, expected: 0.0 })
   var sums = LinkSums(groups.size)
@@ -130,24 +126,6 @@ internal fn conclude(
 // here. The counts are far too small for that, but it isn't proved.
 pub fn statistic_is_not_a_number() -> never { panic("the log-rank statistic isn't a number") }
 
-internal fn counted_table(items: [Item], kind: Str?) -> RiskTable {
-  claim counts_endings(result, items, kind)
-
-  // Naming a kind takes no item out of the risk set, and moves nobody's entry.
-  claim every row in result.rows {
-    row.at_risk == items.count(item => item.is_at_risk(row.time))
-  }
-
-  claim every item in items {
-    item.entry == 0 or any row in result.rows { row.time == item.entry }
-  }
-
-  match kind {
-    some(only) => RiskTable(items.map(item => item.counting_only(only)))
-    none => RiskTable(items)
-  }
-}
-
 // Returns the links as they'd be if the groups had been given in this order.
 fn in_order(links: Links, order: [Int]) -> Links {
   proved require is_triangle(links, order.size) and order.all_distinct(i => i)
@@ -160,7 +138,8 @@ fn in_order(links: Links, order: [Int]) -> Links {
   })
 }
 
-fn ending_times(tables: [RiskTable]) -> List<Int> {
+// Returns each time when any of the tables has an ending, once and in rising order.
+fn distinct_ending_times(tables: [RiskTable]) -> List<Int> {
   claim is_rising(result)
   claim every table in tables { has_ending_times(result, table) }
 

@@ -4,9 +4,10 @@ part proofs/ratios
 
 import ./distributions { normal_critical_value }
 import ./estimate { Confidence, usual_confidence }
+import ./groups { Group, counted_table, counts_at_risk, counts_endings, is_counted }
 import ./items { Item }
-import ./log_rank { Group, counted_table, counts_endings, is_counted }
-import ./risk { Counts, RiskTable, is_rising }
+import ./rising { is_rising }
+import ./risk { Counts, RiskTable }
 import ./strata { StratifiedGroup, Stratum, split_into_strata }
 
 // `:finite(2.0)` means ending at twice the reference's rate. It's `:unbounded` if only the group

@@ -7,6 +7,7 @@ must not panic
 import sorted/numbers { sort_ints }
 
 import ./items { Item }
+import ./rising { is_rising }
 
 // What happened at one time. `at_risk` includes the items that ended or were withdrawn then, and
 // leaves out those that entered late then.
@@ -50,19 +51,25 @@ pub spec fn is_event_time(time: Int, items: [Item]) -> Bool {
   any item in items { item.exit == time or (item.entry > 0 and item.entry == time) }
 }
 
+pub spec fn has_exit_rows(table: RiskTable, items: [Item]) -> Bool {
+  every item in items {
+    any row in table.rows { row.time == item.exit }
+  }
+}
+
+pub spec fn has_late_entry_rows(table: RiskTable, items: [Item]) -> Bool {
+  every item in items {
+    item.entry == 0 or any row in table.rows { row.time == item.entry }
+  }
+}
+
 pub fn RiskTable.new(items: [Item]) -> RiskTable {
   spec table = result.rows
 
   claim every row in table { row.is_true_of(items) }
 
   // No exit or late entry is left out.
-  claim every item in items {
-    any row in table { row.time == item.exit }
-  }
-
-  claim every item in items {
-    item.entry == 0 or any row in table { row.time == item.entry }
-  }
+  claim has_exit_rows(result, items) and has_late_entry_rows(result, items)
 
   // Nor is there a row for any other time.
   claim every row in table { is_event_time(row.time, items) }

@@ -2,8 +2,8 @@
 
 import random
 
+import ./groups { Group }
 import ./items { Item, Outcome }
-import ./log_rank { Group }
 import ./strata { StratifiedGroup, StratifiedItem }
 
 pub fn ended(exit: Int, kind: Str = "broke") -> Item { Item(0, exit, :ended(kind)) }

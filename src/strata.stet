@@ -1,8 +1,8 @@
 // Sorts groups' items into strata, so that like is only compared with like.
 
+import ./groups { Group }
 import ./items { Item }
-import ./log_rank { Group }
-import ./risk { is_rising }
+import ./rising { is_rising }
 
 // `stratum` is a label, such as a region. It's matched exactly, and empty text is a label too.
 pub data StratifiedItem { stratum: Text, item: Item }

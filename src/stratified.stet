@@ -2,12 +2,14 @@
 
 part proofs/stratified
 
+import ./groups { is_counted }
 import ./links { add_links, is_triangle, no_links }
 import ./log_rank {
-  CannotCompare, Comparison, Evidence, GroupEndings, conclude, gather_evidence, is_counted,
+  CannotCompare, Comparison, Evidence, GroupEndings, conclude, gather_evidence,
   statistic_is_not_a_number,
 }
-import ./risk { Counts, is_rising }
+import ./rising { is_rising }
+import ./risk { Counts }
 import ./strata { StratifiedGroup, Stratum, split_into_strata }
 
 // `overall` adds up all the strata, and `strata` lists them in the order of their labels.

@@ -1,16 +1,6 @@
-// Why a comparison counts each ending once, and its indexes are in range.
+// Why a comparison counts each ending once.
 
 part of log_rank
-
-// Whether each row has the endings that count at its time, and each of those has a row.
-internal spec fn counts_endings(table: RiskTable, items: [Item], kind: Str?) -> Bool {
-  (every row in table.rows {
-    row.ended == items.count(item => is_counted(item, kind) and item.exit == row.time)
-  })
-    and every item in items {
-      any row in table.rows { row.time == item.exit }
-    }
-}
 
 spec fn has_ending_times(times: [Int], table: RiskTable) -> Bool {
   every row in table.rows { row.ended == 0 or times.has(row.time) }

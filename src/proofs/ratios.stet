@@ -19,18 +19,6 @@ spec fn has_ending_beside(rows: [Counts], other: RiskTable) -> Bool {
   any row in rows { row.ended > 0 and other.at(row.time).at_risk > 0 }
 }
 
-spec fn counts_at_risk(table: RiskTable, items: [Item]) -> Bool {
-  (every row in table.rows {
-    row.at_risk == items.count(item => item.is_at_risk(row.time))
-  })
-    and (every item in items {
-      any row in table.rows { row.time == item.exit }
-    })
-    and every item in items {
-      item.entry == 0 or any row in table.rows { row.time == item.entry }
-    }
-}
-
 proof fn tables_agree(own: RiskTable, items: [Item], other: RiskTable, others: [Item], kind: Str?) {
   require counts_endings(own, items, kind), counts_at_risk(other, others)
 

@@ -5,12 +5,6 @@
 
 part of risk
 
-pub spec fn is_rising(times: [Int]) -> Bool {
-  every j in 0..times.size {
-    every i in 0..j { times[i] < times[j] }
-  }
-}
-
 spec fn are_event_times(times: [Int], items: [Item]) -> Bool {
   is_rising(times) and (every time in times { time >= 0 }) and every item in items {
     times.has(item.exit) and (item.entry == 0 or times.has(item.entry))
@@ -54,13 +48,7 @@ proof fn run_is_counted(events: [Int], from: Int, to: Int, time: Int) {
 
 proof fn between_rows(items: [Item], table: RiskTable, time: Int) {
   require every row in table.rows { row.is_true_of(items) }
-  require every item in items {
-    any row in table.rows { row.time == item.exit }
-  }
-
-  require every item in items {
-    item.entry == 0 or any row in table.rows { row.time == item.entry }
-  }
+  require has_exit_rows(table, items), has_late_entry_rows(table, items)
 
   claim table.at(time).is_true_of(items)
 
