@@ -1,6 +1,6 @@
 // Mantel-Haenszel hazard ratios, which say how much faster a group ends than a reference group.
 
-part proofs/ratios
+part claims/ratios, proofs/ratios
 
 import ./distributions { normal_critical_value }
 import ./estimate { Confidence, usual_confidence }
@@ -8,7 +8,7 @@ import ./groups { Group, counted_table, counts_at_risk, counts_endings, is_count
 import ./items { Item }
 import ./rising { is_rising }
 import ./risk { Counts, RiskTable }
-import ./strata { StratifiedGroup, Stratum, split_into_strata }
+import ./strata { StratifiedGroup, Stratum, has_every_label, split_into_strata }
 
 // `:finite(2.0)` means ending at twice the reference's rate. It's `:unbounded` if only the group
 // had an ending while both were at risk, and `:unknown` if neither did.
@@ -29,79 +29,6 @@ HazardRatio is Shown {
 pub data RatioInterval { low: F64, high: F64 }
 
 pub data GroupRatio { name: Text, ratio: HazardRatio, interval: RatioInterval? = none }
-
-// Whether each group has its own line, in order, with the sort of ratio that its items call for.
-pub spec fn are_ratios_of(
-  ratios: [GroupRatio],
-  groups: [Group],
-  reference: Int,
-  kind: Str?,
-) -> Bool {
-  0 <= reference < groups.size and ratios.size == groups.size and every i, group in groups {
-    ratios[i].name == group.name
-      and if i == reference {
-        ratios[i].is_reference()
-      } else {
-        ratios[i].follows_from(
-          ends_beside(group.items, groups[reference].items, kind),
-          ends_beside(groups[reference].items, group.items, kind),
-        )
-      }
-  }
-}
-
-// The same, where an ending only counts beside an item of its own stratum.
-pub spec fn are_stratified_ratios_of(
-  ratios: [GroupRatio],
-  groups: [StratifiedGroup],
-  reference: Int,
-  kind: Str?,
-) -> Bool {
-  0 <= reference < groups.size and ratios.size == groups.size and every i, group in groups {
-    ratios[i].name == group.name
-      and if i == reference {
-        ratios[i].is_reference()
-      } else {
-        ratios[i].follows_from(
-          ends_beside_in_stratum(group, groups[reference], kind),
-          ends_beside_in_stratum(groups[reference], group, kind),
-        )
-      }
-  }
-}
-
-spec fn GroupRatio.is_reference(self) -> Bool { @ratio == :finite(1.0) and @interval is none }
-
-// The arguments say which of the two groups had an ending while the other was at risk.
-spec fn GroupRatio.follows_from(self, group_ends: Bool, reference_ends: Bool) -> Bool {
-  is_right_sort = match @ratio {
-    :finite(value) =>
-      reference_ends and value.is_finite() and value >= 0.0 and (value > 0.0) == group_ends
-    :unbounded => group_ends and not reference_ends
-    :unknown => not group_ends and not reference_ends
-  }
-
-  is_right_sort
-    and if @interval is some(edges) { group_ends and reference_ends and edges.high.is_finite() }
-}
-
-spec fn ends_beside(items: [Item], others: [Item], kind: Str?) -> Bool {
-  any item in items {
-    is_counted(item, kind) and any other in others { other.is_at_risk(item.exit) }
-  }
-}
-
-spec fn ends_beside_in_stratum(
-  group: StratifiedGroup,
-  others: StratifiedGroup,
-  kind: Str?,
-) -> Bool {
-  any each in group.items {
-    is_counted(each.item, kind) and any other in others.items {
-      other.stratum == each.stratum and other.item.is_at_risk(each.item.exit)
-    }
-  }
-}
 
 pub type CannotEstimateRatios = too_few_groups | no_such_reference
 
@@ -126,7 +53,7 @@ pub fn hazard_ratios(
   claim succeeds == (groups.size >= 2 and 0 <= reference < groups.size)
   claim if succeeds { are_ratios_of(result, groups, reference, kind) }
 
-  check_reference(reference, groups.size)
+  check_groups_and_reference(groups.size, reference)
 
   sums = sums_against(groups, reference, kind)
   list_ratios(groups.map(group => group.name), sums, reference, confidence)
@@ -142,94 +69,19 @@ pub fn hazard_ratios_stratified(
   claim succeeds == (groups.size >= 2 and 0 <= reference < groups.size)
   claim if succeeds { are_stratified_ratios_of(result, groups, reference, kind) }
 
-  check_reference(reference, groups.size)
+  check_groups_and_reference(groups.size, reference)
 
-  strata = split_into_strata(groups)
-  var totals = List.filled(groups.size, Sums {})
-  for done, stratum in strata {
-    // The totals can't overflow, which is what keeps a ratio finite.
-    invariant totals.size == groups.size and every total in totals { total.are_within(max_total) }
-    invariant every i, group in groups {
-      i == reference
-        or totals[i].show(
-          ends_beside_among(group, groups[reference], kind, strata[..done]),
-          ends_beside_among(groups[reference], group, kind, strata[..done]),
-        )
-    }
-
-    sums = sums_in(stratum, reference, kind)
-    spec before = totals
-    add_sums(edit totals, sums, stratum.positions)
-    prove every i, group in groups {
-      i == reference
-        or totals[i].show(
-          before[i].r > 0.0 or ends_beside_in(stratum.label, group, groups[reference], kind),
-          before[i].s > 0.0 or ends_beside_in(stratum.label, groups[reference], group, kind),
-        )
-    } by {
-      stratum_agrees(groups, stratum, reference, kind, sums, i)
-    }
-  }
-
-  prove every group in groups {
-    ends_beside_among(group, groups[reference], kind, strata)
-        == ends_beside_in_stratum(group, groups[reference], kind)
-      and ends_beside_among(groups[reference], group, kind, strata)
-        == ends_beside_in_stratum(groups[reference], group, kind)
-  } by {
-    no_stratum_is_missed(group, groups[reference], kind, strata)  // For R.
-    no_stratum_is_missed(groups[reference], group, kind, strata)  // For S.
-  }
-
-  list_ratios(groups.map(group => group.name), totals, reference, confidence)
+  sums = sums_over_strata(groups, reference, kind)
+  list_ratios(groups.map(group => group.name), sums, reference, confidence)
 }
 
-// Returns the sums of the stratum's groups, which are all 0 if the reference has no items there.
-fn sums_in(stratum: Stratum, reference: Int, kind: Str?) -> List<Sums> {
-  proved require stratum.positions.size == stratum.groups.size
-
-  claim are_sums_in(result, stratum, reference, kind)
-
-  match stratum.positions.find(reference) {
-    some(here) => sums_against(stratum.groups, here, kind)
-    none => List.filled(stratum.groups.size, Sums {})
-  }
-}
-
-fn add_sums(edit totals: [Sums], sums: [Sums], positions: [Int]) {
-  proved require sums.size == positions.size and is_rising(positions)
-  proved require every position in positions { 0 <= position < totals.size }
-  proved require every total in totals { total.are_within(max_total) }
-  proved require every each in sums { each.are_within(max_in_stratum) }
-
-  claim every total in totals { total.are_within(max_total) }
-  claim are_added(old totals, totals, sums, positions)
-
-  for i, position in positions {
-    invariant are_added(old totals, totals, sums, positions[..i])
-
-    totals[position].add(sums[i])
-  }
-}
-
-fn check_reference(reference: Int, group_count: Int) fails CannotEstimateRatios {
+fn check_groups_and_reference(group_count: Int, reference: Int) fails CannotEstimateRatios {
   if group_count < 2 { fail :too_few_groups }
   if not (0 <= reference < group_count) { fail :no_such_reference }
 }
 
 // A group's ratio is R/S, and the variance of its logarithm is V/(R·S). NOTES.md has the formulas.
 data Sums { r: F64 = 0.0, s: F64 = 0.0, v: F64 = 0.0 }
-
-fn Sums.add(edit self, other: Sums) {
-  proved require @are_within(max_total) and other.are_within(max_in_stratum)
-
-  claim @are_within(max_total)
-  claim @show(old @r > 0.0 or other.r > 0.0, old @s > 0.0 or other.s > 0.0)
-
-  @r += other.r
-  @s += other.s
-  @v += other.v
-}
 
 // Returns each group's sums, from just its items and the reference's. The reference's own are 0.
 fn sums_against(groups: [Group], reference: Int, kind: Str?) -> List<Sums> {
@@ -253,12 +105,12 @@ fn sums_against(groups: [Group], reference: Int, kind: Str?) -> List<Sums> {
 // Returns R, and the part of V that comes from the first table's endings. With the tables swapped,
 // that's S and the rest of V. Nothing is subtracted, so a sum is 0 only if all its terms are.
 fn weigh_endings(own: RiskTable, other: RiskTable) -> (F64, F64) {
-  claim is_within(result.0, max_in_stratum)
+  claim is_within(result.0, max_over_times)
   claim (result.0 > 0.0) == has_ending_beside(own.rows, other)
 
   var weight = 0.0, variance = 0.0
   for done, row in own.rows {
-    invariant is_within(weight, max_in_stratum)
+    invariant is_within(weight, max_over_times)
     invariant (weight > 0.0) == has_ending_beside(own.rows[..done], other)
 
     if row.ended == 0 { continue }
@@ -273,6 +125,66 @@ fn weigh_endings(own: RiskTable, other: RiskTable) -> (F64, F64) {
   }
 
   (weight, variance)
+}
+
+// Adds up each group's sums from all the strata.
+fn sums_over_strata(groups: [StratifiedGroup], reference: Int, kind: Str?) -> List<Sums> {
+  proved require 0 <= reference < groups.size
+
+  claim are_stratified_sums_of(result, groups, reference, kind)
+
+  strata = split_into_strata(groups)
+  var totals = List.filled(groups.size, Sums {})
+  for done, stratum in strata {
+    invariant are_sums_among(totals, groups, reference, kind, strata[..done])
+
+    spec before = totals
+    sums = sums_in(stratum, reference, kind)
+    add_sums(edit totals, sums, stratum.positions)
+    proof one_more_stratum(before, totals, sums, groups, reference, kind, strata, done)
+  }
+
+  proof all_strata_are_summed(totals, groups, reference, kind, strata)
+  totals
+}
+
+// Returns the sums of the stratum's groups, which are all 0 if the reference has no items there.
+fn sums_in(stratum: Stratum, reference: Int, kind: Str?) -> List<Sums> {
+  proved require stratum.positions.size == stratum.groups.size
+
+  claim are_sums_in(result, stratum, reference, kind)
+
+  match stratum.positions.find(reference) {
+    some(here) => sums_against(stratum.groups, here, kind)
+    none => List.filled(stratum.groups.size, Sums {})
+  }
+}
+
+fn add_sums(edit totals: [Sums], sums: [Sums], positions: [Int]) {
+  proved require sums.size == positions.size and is_rising(positions)
+  proved require every position in positions { 0 <= position < totals.size }
+  proved require every total in totals { total.are_within(max_total) }
+  proved require every each in sums { each.are_within(max_over_times) }
+
+  claim every total in totals { total.are_within(max_total) }
+  claim are_added(old totals, totals, sums, positions)
+
+  for i, position in positions {
+    invariant are_added(old totals, totals, sums, positions[..i])
+
+    totals[position].add(sums[i])
+  }
+}
+
+fn Sums.add(edit self, other: Sums) {
+  proved require @are_within(max_total) and other.are_within(max_over_times)
+
+  claim @are_within(max_total)
+  claim @are_positive_when(old @r > 0.0 or other.r > 0.0, old @s > 0.0 or other.s > 0.0)
+
+  @r += other.r
+  @s += other.s
+  @v += other.v
 }
 
 fn list_ratios(

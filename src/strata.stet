@@ -35,6 +35,14 @@ pub spec fn Stratum.is_part_of(self, groups: [StratifiedGroup]) -> Bool {
     and every position, group in groups { not group.is_in(@label) or @positions.has(position) }
 }
 
+pub spec fn has_every_label(strata: [Stratum], groups: [StratifiedGroup]) -> Bool {
+  every group in groups {
+    every each in group.items {
+      any stratum in strata { stratum.label == each.stratum }
+    }
+  }
+}
+
 // Returns the strata in the order of their labels.
 pub fn split_into_strata(groups: [StratifiedGroup]) -> List<Stratum> {
   claim every stratum in result { stratum.is_part_of(groups) }
@@ -42,11 +50,7 @@ pub fn split_into_strata(groups: [StratifiedGroup]) -> List<Stratum> {
     every i in 0..j { result[i].label < result[j].label }
   }
 
-  claim every group in groups {
-    every each in group.items {
-      any stratum in result { stratum.label == each.stratum }
-    }
-  }
+  claim has_every_label(result, groups)
 
   var strata = strata_by_label(groups).values()
   strata.sort_by(stratum => stratum.label[..])

@@ -2,16 +2,18 @@
 
 part of ratios
 
-// No sum can pass these. A term is under 1e18, which is lost in rounding when it's added to the
-// first, and a stratum's sum is lost in the same way beside the second.
-const max_in_stratum = 1e35
+// No sum over the times of two tables can pass the first, and no total of such sums can pass the
+// second. A term is under 1e18, which is lost in rounding when it's added to the first, and a whole
+// sum is lost in the same way beside the second. That's what keeps a ratio finite.
+const max_over_times = 1e35
 const max_total = 1e53
 
 spec fn is_within(sum: F64, limit: F64) -> Bool { sum == 0.0 or 1e-18 <= sum <= limit }
 
 spec fn Sums.are_within(self, limit: F64) -> Bool { is_within(@r, limit) and is_within(@s, limit) }
 
-spec fn Sums.show(self, group_ends: Bool, reference_ends: Bool) -> Bool {
+// Whether R is positive just when the group ends, and S just when the reference does.
+spec fn Sums.are_positive_when(self, group_ends: Bool, reference_ends: Bool) -> Bool {
   (@r > 0.0) == group_ends and (@s > 0.0) == reference_ends
 }
 
@@ -27,9 +29,9 @@ proof fn tables_agree(own: RiskTable, items: [Item], other: RiskTable, others: [
 
 spec fn are_sums_of(sums: [Sums], groups: [Group], reference: Int, kind: Str?) -> Bool {
   0 <= reference < groups.size and sums.size == groups.size and every i, group in groups {
-    sums[i].are_within(max_in_stratum)
+    sums[i].are_within(max_over_times)
       and (i == reference
-        or sums[i].show(
+        or sums[i].are_positive_when(
           ends_beside(group.items, groups[reference].items, kind),
           ends_beside(groups[reference].items, group.items, kind),
         ))
@@ -52,7 +54,7 @@ spec fn are_added(before: [Sums], after: [Sums], sums: [Sums], positions: [Int])
     })
     and every i, position in positions {
       0 <= position < after.size
-        and after[position].show(
+        and after[position].are_positive_when(
           before[position].r > 0.0 or sums[i].r > 0.0,
           before[position].s > 0.0 or sums[i].s > 0.0,
         )
@@ -83,7 +85,7 @@ proof fn stratum_agrees(
   spec reference_ends = ends_beside_in(stratum.label, groups[reference], groups[position], kind)
 
   claim position == reference or match stratum.positions.find(position) {
-    some(i) => sums[i].show(group_ends, reference_ends)
+    some(i) => sums[i].are_positive_when(group_ends, reference_ends)
     none => not group_ends and not reference_ends
   }
 }
@@ -109,4 +111,91 @@ proof fn no_stratum_is_missed(
 
   claim ends_beside_among(group, others, kind, strata)
     == ends_beside_in_stratum(group, others, kind)
+}
+
+// Whether the totals are those of just these strata.
+spec fn are_sums_among(
+  totals: [Sums],
+  groups: [StratifiedGroup],
+  reference: Int,
+  kind: Str?,
+  strata: [Stratum],
+) -> Bool {
+  0 <= reference < groups.size and totals.size == groups.size and every i, group in groups {
+    totals[i].are_within(max_total)
+      and (i == reference
+        or totals[i].are_positive_when(
+          ends_beside_among(group, groups[reference], kind, strata),
+          ends_beside_among(groups[reference], group, kind, strata),
+        ))
+  }
+}
+
+proof fn one_more_stratum(
+  before: [Sums],
+  after: [Sums],
+  sums: [Sums],
+  groups: [StratifiedGroup],
+  reference: Int,
+  kind: Str?,
+  strata: [Stratum],
+  done: Int,
+) {
+  require 0 <= done < strata.size, strata[done].is_part_of(groups)
+  require are_sums_among(before, groups, reference, kind, strata[..done])
+  require are_sums_in(sums, strata[done], reference, kind)
+  require are_added(before, after, sums, strata[done].positions)
+  require every total in after { total.are_within(max_total) }
+
+  claim are_sums_among(after, groups, reference, kind, strata[..done + 1])
+
+  spec label = strata[done].label
+  prove every i, group in groups {
+    i == reference
+      or after[i].are_positive_when(
+        before[i].r > 0.0 or ends_beside_in(label, group, groups[reference], kind),
+        before[i].s > 0.0 or ends_beside_in(label, groups[reference], group, kind),
+      )
+  } by {
+    stratum_agrees(groups, strata[done], reference, kind, sums, i)
+  }
+}
+
+spec fn are_stratified_sums_of(
+  totals: [Sums],
+  groups: [StratifiedGroup],
+  reference: Int,
+  kind: Str?,
+) -> Bool {
+  0 <= reference < groups.size and totals.size == groups.size and every i, group in groups {
+    totals[i].are_within(max_total)
+      and (i == reference
+        or totals[i].are_positive_when(
+          ends_beside_in_stratum(group, groups[reference], kind),
+          ends_beside_in_stratum(groups[reference], group, kind),
+        ))
+  }
+}
+
+proof fn all_strata_are_summed(
+  totals: [Sums],
+  groups: [StratifiedGroup],
+  reference: Int,
+  kind: Str?,
+  strata: [Stratum],
+) {
+  require are_sums_among(totals, groups, reference, kind, strata)
+  require has_every_label(strata, groups)
+
+  claim are_stratified_sums_of(totals, groups, reference, kind)
+
+  prove every group in groups {
+    ends_beside_among(group, groups[reference], kind, strata)
+        == ends_beside_in_stratum(group, groups[reference], kind)
+      and ends_beside_among(groups[reference], group, kind, strata)
+        == ends_beside_in_stratum(groups[reference], group, kind)
+  } by {
+    no_stratum_is_missed(group, groups[reference], kind, strata)  // For R.
+    no_stratum_is_missed(groups[reference], group, kind, strata)  // For S.
+  }
 }
