@@ -27,7 +27,7 @@ pub spec fn Comparison.reports_on(self, groups: [Group], kind: Str?) -> Bool {
 }
 
 // Whether each group has its own line, in order, with the number of its items' endings that count.
-spec fn are_endings_of(endings: [GroupEndings], groups: [Group], kind: Str?) -> Bool {
+internal spec fn are_endings_of(endings: [GroupEndings], groups: [Group], kind: Str?) -> Bool {
   endings.size == groups.size and every i, group in groups {
     endings[i].name == group.name
       and endings[i].observed == group.items.count(item => is_counted(item, kind))

@@ -1,11 +1,11 @@
 // The stratified log-rank test, which only compares items that are in the same stratum.
 
-part proofs/stratified
+part claims/stratified, proofs/stratified
 
 import ./groups { is_counted }
-import ./links { add_links, is_triangle, no_links }
+import ./links { Links, add_links, is_triangle, no_links }
 import ./log_rank {
-  CannotCompare, Comparison, Evidence, GroupEndings, conclude, gather_evidence,
+  CannotCompare, Comparison, Evidence, GroupEndings, are_endings_of, conclude, gather_evidence,
   statistic_is_not_a_number,
 }
 import ./rising { is_rising }
@@ -21,45 +21,6 @@ pub data StratumEndings { label: Text, groups: List<GroupInStratum> }
 // `position` is the group's index among all those that were given, since names can repeat.
 pub data GroupInStratum { position: Int, name: Text, observed: Int, expected: F64 }
 
-// Whether each group has its total, each label has its stratum, and each stratum has its own lines.
-pub spec fn StratifiedComparison.reports_on(self, groups: [StratifiedGroup], kind: Str?) -> Bool {
-  @overall.groups.size == groups.size
-    and (every i, group in groups {
-      @overall.groups[i].name == group.name
-        and @overall.groups[i].observed == group.items.count(each => is_counted(each.item, kind))
-    })
-    and (every group in groups {
-      every each in group.items {
-        any stratum in @strata { stratum.label == each.stratum }
-      }
-    })
-    and (every j in 0..@strata.size {
-      every i in 0..j { @strata[i].label < @strata[j].label }
-    })
-    and every stratum in @strata { stratum.reports_on(groups, kind) }
-}
-
-// Whether it lists just the groups with items here, in order, with just those items' endings.
-spec fn StratumEndings.reports_on(self, groups: [StratifiedGroup], kind: Str?) -> Bool {
-  @groups.size > 0
-    and (every j in 0..@groups.size {
-      every i in 0..j { @groups[i].position < @groups[j].position }
-    })
-    and (every line in @groups {
-      0 <= line.position < groups.size
-        and groups[line.position].is_in(@label)
-        and line.name == groups[line.position].name
-        and line.observed == endings_in(groups[line.position], kind, @label)
-    })
-    and every position, group in groups {
-      not group.is_in(@label) or any line in @groups { line.position == position }
-    }
-}
-
-spec fn endings_in(group: StratifiedGroup, kind: Str?, label: Str) -> Int {
-  group.items_in(label).count(item => is_counted(item, kind))
-}
-
 pub fn compare_stratified(groups: [StratifiedGroup], kind: Str? = none) -> StratifiedComparison
     fails CannotCompare {
   claim never panics except [statistic_is_not_a_number]
@@ -68,51 +29,15 @@ pub fn compare_stratified(groups: [StratifiedGroup], kind: Str? = none) -> Strat
 
   if groups.size < 2 { fail :too_few_groups }
 
-  strata = split_into_strata(groups)
-  var totals = groups.map(group => Total {
-    endings: GroupEndings { name: group.name, observed: 0, expected: 0.0 },
-  })
-
-  var links = no_links(groups.size), listed = List<StratumEndings>()
-  for done, stratum in strata {
-    invariant is_triangle(links, groups.size) and totals.size == groups.size
-    invariant every i, group in groups {
-      totals[i].endings.name == group.name
-        and totals[i].endings.observed == endings_among(group, kind, strata[..done])
-    }
-
-    invariant listed.size == done and every i in 0..done {
-      listed[i].label == strata[i].label and listed[i].reports_on(groups, kind)
-    }
-
-    prove every group in groups {
-      endings_among(group, kind, strata[..done + 1])
-        == endings_among(group, kind, strata[..done]) + endings_in(group, kind, stratum.label)
-    } by {
-      one_more_stratum(group, kind, strata, done)
-    }
-
-    evidence = gather_evidence(stratum.groups, kind)
-    add_links(edit links, evidence.links, stratum.positions)
-    add_to_totals(edit totals, evidence, stratum.positions, done)
-    lines = list_stratum(stratum, evidence.endings)
-    prove every position in stratum.positions {
-      any line in lines.groups { line.position == position }
-    }
-
-    prove lines.reports_on(groups, kind)
-    listed.push(lines)
-  }
-
-  prove every group in groups {
-    endings_among(group, kind, strata) == group.items.count(each => is_counted(each.item, kind))
-  }
-
+  Findings { totals, links, strata } = compare_within_strata(groups, kind)
+  endings = totals.map(total => total.endings)
+  excess = totals.map(total => total.excess)
   order = totals.sorted_indexes((a, b) => a.counts < b.counts)
-  overall =
-    conclude(totals.map(total => total.endings), totals.map(total => total.excess), links, order)
-  StratifiedComparison { overall, strata: listed }
+  StratifiedComparison { overall: conclude(endings, excess, links, order), strata }
 }
+
+// What all the strata come to, before a statistic is taken.
+data Findings { totals: List<Total>, links: Links, strata: List<StratumEndings> }
 
 // One group's numbers, over all the strata so far.
 data Total {
@@ -121,6 +46,34 @@ data Total {
   excess: F64 = 0.0,
   // Its tables' rows, each with the index of its stratum. They decide the order for the statistic.
   counts: List<(Int, Counts)> = [],
+}
+
+fn Total.new(name: Str) -> Total {
+  Total { endings: GroupEndings { name, observed: 0, expected: 0.0 } }
+}
+
+// Lists what each stratum shows, and adds that up.
+fn compare_within_strata(groups: [StratifiedGroup], kind: Str?) -> Findings {
+  claim are_totals_of(result.totals, groups, kind) and is_triangle(result.links, groups.size)
+  claim are_strata_of(result.strata, groups, kind)
+
+  strata = split_into_strata(groups)
+  var totals = groups.map(group => Total(group.name)), links = no_links(groups.size)
+  var listed = List<StratumEndings>()
+  for done, stratum in strata {
+    invariant are_totals_among(totals, groups, kind, strata[..done])
+    invariant is_triangle(links, groups.size) and lists_each(listed, strata[..done], groups, kind)
+
+    proof one_more_stratum(groups, kind, strata, done)
+    evidence = gather_evidence(stratum.groups, kind)
+    add_links(edit links, evidence.links, stratum.positions)
+    add_to_totals(edit totals, evidence, stratum.positions, done)
+    lines = list_stratum(stratum, evidence.endings)
+    proof lines_are_true(lines, stratum, evidence.endings, groups, kind)
+    listed.push(lines)
+  }
+
+  Findings { totals, links, strata: listed }
 }
 
 fn add_to_totals(edit totals: [Total], evidence: Evidence, positions: [Int], stratum_index: Int) {
@@ -154,7 +107,7 @@ fn add_to_totals(edit totals: [Total], evidence: Evidence, positions: [Int], str
 fn list_stratum(stratum: Stratum, endings: [GroupEndings]) -> StratumEndings {
   proved require endings.size == stratum.positions.size
 
-  claim result.groups.map(line => line.position) == stratum.positions
+  claim are_lines_of(result, stratum, endings)
 
   groups = List.filled_by(endings.size, i => GroupInStratum {
     position: stratum.positions[i],
