@@ -9,8 +9,9 @@ must not panic
 
 import ./curve { Curve, CurveRow }
 import ./estimate { Confidence, Estimate, Estimator, usual_confidence }
+import ./gaps { Gap, GreenwoodSum, greenwood_sums }
 import ./items { Item }
-import ./spread { GreenwoodSum, Spread, greenwood_sums }
+import ./spread { Spread }
 
 // `ended` counts just this kind's endings, and `share` includes them.
 pub data ShareRow { time: Int, at_risk: Int, ended: Int, share: Estimate }
@@ -167,59 +168,57 @@ fn share_curve(
   runs = times.chunks_by(time => time)
   proof runs_of_sorted(times)
 
-  // `others` is the share of all the other kinds, once `passed` of the curve's rows have passed.
-  var rows = List<ShareRow>(), share = 0.0, others = 0.0, spread = Spread(), passed = 0
+  // `passed` is the number of the curve's rows that `running` has been through.
+  var rows = List<ShareRow>(), running = RunningShare {}, passed = 0
   for done, tied in runs {
     invariant rows.size == done and 0 <= passed <= curve.rows.size
     invariant every j in 0..done {
       rows[j].time == runs[j][0] and rows[j].ended == runs[j].size and has_at_risk(curve, rows[j])
     }
 
-    invariant 0.0 <= share <= 1.0
-    invariant every row in rows { 0.0 <= row.share.value <= share }
+    invariant 0.0 <= running.share <= 1.0
+    invariant every row in rows { 0.0 <= row.share.value <= running.share }
 
     time = tied[0]
     index = curve.rows.partition_point(row => row.counts.time < time)
-    CurveRow { counts, survival } = curve.rows[index]
-    before = curve.after_rows(index).value
-    part = part_of_each(before, counts.at_risk)
-
-    // The rows since this kind's last ending are passed in one step, since there may be many kinds.
-    lost = curve.after_rows(passed).value - before
-    spread.add_other_endings(lost, greenwood[index].since(greenwood[passed]))
-    spread.add_endings(counts, tied.size, part)
-    others += lost + part * F64(counts.ended - tied.size)
-    share = after_endings(share, part * F64(tied.size), survival.value + others)
+    next = curve.rows[index]
+    gap = Gap(curve, greenwood, passed, index)
+    running.advance(gap, curve.after_rows(index).value, next, tied.size)
     passed = index + 1
 
-    rows.push(ShareRow {
-      time,
-      at_risk: counts.at_risk,
-      ended: tied.size,
-      share: estimator.estimate(share, spread.standard_error(survival.value)),
-    })
+    share = estimator.estimate(running.share, running.spread.standard_error(next.survival.value))
+    rows.push(ShareRow { time, at_risk: next.counts.at_risk, ended: tied.size, share })
   }
 
   ShareCurve { rows, known_until: curve.known_until() else never }
 }
 
-// The items at risk stand for equal parts of survival.
-fn part_of_each(survival: F64, at_risk: Size) -> F64 {
-  proved require 0.0 <= survival <= 1.0 and at_risk > 0
+// One kind's share so far, the share of all the other kinds, and the first one's variance.
+type RunningShare { share: F64 = 0.0, others: F64 = 0.0, spread: Spread = Spread() }
 
-  claim 0.0 <= result <= 1.0
+// Passes a gap that leaves survival at `before`, and then a row in which `own` of the endings are
+// of this kind.
+fn RunningShare.advance(edit self, gap: Gap, before: F64, row: CurveRow, own: Size) {
+  proved require 0.0 <= @share <= 1.0 and 0.0 <= before <= 1.0 and row.counts.at_risk > 0
 
-  survival / F64(at_risk)
+  claim old @share <= @share <= 1.0
+
+  // The items at risk stand for equal parts of survival.
+  part = before / F64(row.counts.at_risk)
+  @spread.pass_gap(gap)
+  @spread.pass_endings(row.counts, own, part)
+  @others += gap.survival_lost + part * F64(row.counts.ended - own)
+  @share = after_endings(@share, part * F64(own), row.survival.value + @others)
 }
 
-// The share has grown by `added`, and `rest` is what it now leaves of 1. Rounding builds up in both
+// The share has grown by `added`, and is now `short_of_one` below 1. Rounding builds up in both
 // sums, so the smaller one decides. That keeps the digits of a share near 1, which its band needs.
-fn after_endings(share: F64, added: F64, rest: F64) -> F64 {
+fn after_endings(share: F64, added: F64, short_of_one: F64) -> F64 {
   proved require 0.0 <= share <= 1.0 and added >= 0.0
 
   claim share <= result <= 1.0
 
   // The two sums round differently, and that mustn't make the share fall, or pass 1.
-  grown = if rest <= 0.5 { 1.0 - rest } else { share + added }
+  grown = if short_of_one <= 0.5 { 1.0 - short_of_one } else { share + added }
   grown.clamp(share, 1.0)
 }
