@@ -1,6 +1,8 @@
 // The calls that users make, with each argument that they may leave out.
 
-import ./src/samples { Sketch, ended, in_stratum, items_of, treated, untreated }
+import ./src/samples/builders { ended, in_stratum }
+import ./src/samples/generators { Sketch, items_of }
+import ./src/samples/worked { treated, untreated }
 
 // The trial, with the treated patients' withdrawals recorded as a second kind of ending.
 fn trial_with_losses() -> List<Group> {

@@ -1,6 +1,8 @@
 import big { Nat }
 
-import ./samples { Sketch, ended, items_of, treated, untreated, withdrawn }
+import ./samples/builders { ended, withdrawn }
+import ./samples/generators { Sketch, items_of }
+import ./samples/worked { treated, untreated }
 
 test "the leukemia trial gives the published curve and standard errors" {
   published = [

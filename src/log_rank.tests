@@ -1,9 +1,9 @@
 import random
 
 import ./model { Model }
-import ./samples {
-  GroupCount, Sketch, all_orders, draw_items, ended, items_of, treated, untreated, withdrawn,
-}
+import ./samples/builders { ended, withdrawn }
+import ./samples/generators { GroupCount, Sketch, all_orders, draw_items, items_of }
+import ./samples/worked { treated, untreated }
 
 fn groups_of(lists: [List<Item>]) -> List<Group> {
   List.filled_by(lists.size, i => Group { name: "{i}", items: lists[i] })

@@ -1,10 +1,11 @@
 import random
 
 import ./items { Item }
-import ./samples {
-  GroupCount, all_orders, chained_groups, different_mix, draw_items, ended, groups_that_never_meet,
-  in_one_stratum, in_stratum, kinds_and_late_entries, lists_in, scattered, scattered_labels,
-  two_regions, two_regions_and_a_lone_group, withdrawn, without_strata,
+import ./samples/builders { ended, in_one_stratum, in_stratum, lists_in, withdrawn, without_strata }
+import ./samples/generators { GroupCount, all_orders, draw_items, scattered, scattered_labels }
+import ./samples/worked {
+  chained_groups, different_mix, groups_that_never_meet, kinds_and_late_entries, two_regions,
+  two_regions_and_a_lone_group,
 }
 
 fn rounded(ratios: [GroupRatio]) -> List<Text> {

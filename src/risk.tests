@@ -1,4 +1,5 @@
-import ./samples { Sketch, ended, items_of, withdrawn }
+import ./samples/builders { ended, withdrawn }
+import ./samples/generators { Sketch, items_of }
 
 test "an item withdrawn at an ending's time still counts as at risk" {
   expect RiskTable([withdrawn(5), ended(5), ended(8)]).rows == [

@@ -1,4 +1,5 @@
-import ./samples { Sketch, ended, items_of, withdrawn }
+import ./samples/builders { ended, withdrawn }
+import ./samples/generators { Sketch, items_of }
 
 test "each ending takes its part of what was left" {
   shares = cumulative_shares([

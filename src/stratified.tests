@@ -3,11 +3,15 @@ import random
 import ./distributions { chi_square_tail }
 import ./log_rank { compare }
 import ./model { Model }
-import ./samples {
-  GroupCount, Sketch, all_orders, draw_items, in_one_stratum, items_of, lists_in, scattered,
-  scattered_labels, chained_groups, different_mix, ended, groups_that_never_meet, in_stratum,
-  kinds_and_late_entries, lettered, two_regions, two_regions_and_a_lone_group, withdrawn,
-  without_strata,
+import ./samples/builders {
+  ended, in_one_stratum, in_stratum, lettered, lists_in, withdrawn, without_strata,
+}
+import ./samples/generators {
+  GroupCount, Sketch, all_orders, draw_items, items_of, scattered, scattered_labels,
+}
+import ./samples/worked {
+  chained_groups, different_mix, groups_that_never_meet, kinds_and_late_entries, two_regions,
+  two_regions_and_a_lone_group,
 }
 
 fn totals(comparison: StratifiedComparison) -> List<Text> {

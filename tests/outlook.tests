@@ -3,7 +3,8 @@
 import random
 import survival { Confidence, Curve, Estimate, Item, MedianInterval, Outcome }
 
-import /src/samples { Sketch, draw_items, ended, items_of, withdrawn }
+import ../src/samples/builders { ended, withdrawn }
+import ../src/samples/generators { Sketch, draw_items, items_of }
 
 fn pumps() -> Curve {
   Curve([1, 2, 4, 6, 9].map(age => ended(age)) + [withdrawn(4), withdrawn(10)])
