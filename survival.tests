@@ -1,15 +1,8 @@
 // The calls that users make, with each argument that they may leave out.
 
-import ./src/samples/builders { ended, in_stratum }
+import ./src/samples/builders { ended, in_stratum, stepping_by }
 import ./src/samples/generators { Sketch, items_of }
-import ./src/samples/worked { treated, untreated }
-
-// The trial, with the treated patients' withdrawals recorded as a second kind of ending.
-fn trial_with_losses() -> List<Group> {
-  mixed =
-    treated().map(item => if item.outcome is :withdrawn { ended(item.exit, "lost") } else { item })
-  [Group { name: "6-MP", items: mixed }, Group { name: "placebo", items: untreated() }]
-}
+import ./src/samples/worked { trial_with_losses }
 
 test "a comparison counts just the kind that it's given" {
   groups = trial_with_losses()
@@ -80,13 +73,7 @@ fn is_sound(chance: Estimate) -> Bool {
 
 test "estimates stay sound at any confidence, as survival falls past the smallest float" {
   confidence = Confidence.of(each(5e-324, 0.95, 1.0 - F64.epsilon() / 2.0)) else panic("is valid")
-  var items = List<Item>()
-  for time in 1..=800 {
-    for outcome in [Outcome.ended("broke"), :ended("lost"), :withdrawn] {
-      items.push(Item(time - 1, time, outcome))
-    }
-  }
-
+  items = stepping_by(List.filled(800, (1, 3)), ["broke", "lost"])
   curve = Curve(items, confidence)
   expect curve.rows.all(row => is_sound(row.survival)) and curve.at(800)?.value == 0.0
   for _, share_curve in cumulative_shares(items, confidence) {

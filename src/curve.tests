@@ -1,6 +1,6 @@
 import big { Nat }
 
-import ./samples/builders { ended, withdrawn }
+import ./samples/builders { ended, stepping_by, withdrawn }
 import ./samples/generators { Sketch, items_of }
 import ./samples/worked { treated, untreated }
 
@@ -88,17 +88,6 @@ test "a curve that stops at exactly one half has reached its median" {
     expect curve.median() == :reached(half)
     expect curve.at(999)?.value == 0.5
   }
-}
-
-// Returns items whose curve is the product of the fractions, with a step at each of 1, 2, 3 and on.
-fn stepping_by(fractions: [(Int, Int)]) -> List<Item> {
-  var items = List<Item>()
-  for entry, (survivors, at_risk) in fractions {
-    items.grow_by(survivors, Item(entry, entry + 1, :withdrawn))
-    items.grow_by(at_risk - survivors, Item(entry, entry + 1, :ended("broke")))
-  }
-
-  items
 }
 
 test "a curve that misses one half by less than a float can show is on its true side" {

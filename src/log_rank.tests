@@ -3,7 +3,7 @@ import random
 import ./model { Model }
 import ./samples/builders { ended, withdrawn }
 import ./samples/generators { GroupCount, Sketch, all_orders, draw_items, items_of }
-import ./samples/worked { treated, untreated }
+import ./samples/worked { treated, trial_with_losses, untreated }
 
 fn groups_of(lists: [List<Item>]) -> List<Group> {
   List.filled_by(lists.size, i => Group { name: "{i}", items: lists[i] })
@@ -50,11 +50,9 @@ test "two pairs of groups that never overlap add up" {
 }
 
 test "with a kind, other endings count as withdrawals" {
-  mixed =
-    treated().map(item => if item.outcome is :withdrawn { ended(item.exit, "lost") } else { item })
-  expect compare(groups_of([mixed, untreated()]), "broke")
-    == compare(groups_of([treated(), untreated()]))
-  expect compare(groups_of([mixed, untreated()])).groups[0].observed == 21
+  groups = trial_with_losses()
+  expect compare(groups, "broke") == compare([Group { ..groups[0], items: treated() }, groups[1]])
+  expect compare(groups).groups[0].observed == 21
 }
 
 // Returns the statistic for three groups, by inverting the first two groups' covariance matrix.

@@ -1,4 +1,4 @@
-import ./samples/builders { ended, withdrawn }
+import ./samples/builders { ended, halving, withdrawn }
 import ./samples/generators { Sketch, items_of }
 
 test "each ending takes its part of what was left" {
@@ -118,11 +118,7 @@ test "shares and their variances match the textbook's sums" (sketches: List<Sket
 test "a variance that's too small for a float still gives a standard error" {
   // Survival is halved until its square is among the very smallest floats.
   for steps in 530..550 {
-    var items = List<Item>()
-    for time in 0..steps {
-      items.extend([Item(time, time + 1, :ended("broke")), Item(time, time + 1, :withdrawn)])
-    }
-
+    var items = halving(steps)
     items.push(Item(steps, steps + 1, :ended("lost")))
     for later in 2..=7 { items.push(Item(steps, steps + later, :ended("broke"))) }
 

@@ -2,7 +2,7 @@
 
 import survival { Curve, Estimate, Group, Item, MedianInterval, RiskTable }
 
-import ../src/samples/builders { ended, withdrawn }
+import ../src/samples/builders { ended, halving, withdrawn }
 
 // Returns a call's failure as text.
 fn reason<E: Shown>(call: fn() fails E) -> Text {
@@ -64,11 +64,7 @@ test "a kind that first ends after survival is 0 has a curve, with a share of 0"
 }
 
 test "a share that a float can't tell from 1 has no band, but keeps its standard error" {
-  var items: List<Item> = [Item(60, 61, :ended("lost")), Item(60, 62, :ended("broke"))]
-  for time in 0..60 {
-    items.extend([Item(time, time + 1, :ended("broke")), Item(time, time + 1, :withdrawn)])
-  }
-
+  items = halving(60) + [Item(60, 61, :ended("lost")), Item(60, 62, :ended("broke"))]
   shares = survival.cumulative_shares(items)
   expect shares["broke"].at(62) is some(broke)
     and broke.value == 1.0

@@ -3,7 +3,7 @@
 import random
 import survival { Confidence, Curve, Estimate, Item, MedianInterval, Outcome }
 
-import ../src/samples/builders { ended, withdrawn }
+import ../src/samples/builders { ended, stepping_by, withdrawn }
 import ../src/samples/generators { Sketch, draw_items, items_of }
 
 fn pumps() -> Curve {
@@ -210,15 +210,7 @@ test "an outlook that stops at exactly one half has reached its median" {
 }
 
 test "an outlook keeps its digits where the curve is too small for a float" {
-  // A third of those at risk end at each of 1, 2, 3 and on.
-  var items = List<Item>()
-  for entry in 0..2000 {
-    for outcome in [Outcome.ended("broke"), :withdrawn, :withdrawn] {
-      items.push(Item(entry, entry + 1, outcome))
-    }
-  }
-
-  curve = Curve(items)
+  curve = Curve(stepping_by(List.filled(2000, (2, 3))))
   expect curve.at(1990)?.value == 5e-324
   outlook = outlook_at(curve, 1990)
   expect is_chance(outlook.at(2), 4.0 / 9.0) and outlook.median() == :reached(2)

@@ -4,6 +4,8 @@ import big { Integer }
 import random
 import survival { Item, Outcome, RiskTable }
 
+import ../src/samples/builders { halving }
+
 // The model's numbers are whole multiples of 2^-places, so it can subtract without losing digits.
 const places = 1200
 
@@ -71,22 +73,12 @@ fn expect_precise_shares(items: [Item]) {
   }
 }
 
-// Half of those at risk end as "worn" at each time up to `steps`.
-fn halving(steps: Int) -> List<Item> {
-  var items = List<Item>()
-  for time in 0..steps {
-    items.extend([Item(time, time + 1, :ended("worn")), Item(time, time + 1, :withdrawn)])
-  }
-
-  items
-}
-
 // After some halvings come waves of late items, in which any outcome but "worn" may be rare. A wave
 // may have ties, may overlap the next, and may take survival to 0.
 fn draw_waves(edit rng: random.Rng) -> List<Item> {
   others = [Outcome.ended("lost"), :ended("stolen"), :withdrawn]
   var start = rng.below(1 << rng.below(7))
-  var items = halving(start)
+  var items = halving(start, "worn")
   for _ in 0..=rng.below(3) {
     size = 1 + rng.below(1 << rng.below(11))
     length = 1 + rng.below(2 * size)
@@ -109,7 +101,7 @@ test "every share matches the textbook's sums, worked out to hundreds of digits"
 
 test "a standard error keeps its digits down to about 1e-154" {
   steps = 500
-  items = halving(steps)
+  items = halving(steps, "worn")
     + [Item(steps, steps + 1, :ended("lost"))]
     + List.filled_by(200, i => Item(steps, steps + 2 + i, :ended("worn")))
 
@@ -119,7 +111,7 @@ test "a standard error keeps its digits down to about 1e-154" {
 
 test "a share that's short of 1 by 1e-15 keeps its band" {
   steps = 40
-  items = halving(steps)
+  items = halving(steps, "worn")
     + [Item(steps, steps + 1, :ended("lost"))]
     + List.filled_by(each(700, 1000), i => Item(steps, steps + 2 + i, :ended("worn")))
 

@@ -1,5 +1,6 @@
 // The items of worked cases that several tests share.
 
+import ../groups { Group }
 import ../items { Item }
 import ../strata { StratifiedGroup }
 import ./builders { ended, in_stratum, lettered, withdrawn }
@@ -14,6 +15,13 @@ pub fn treated() -> List<Item> {
 // These were given a placebo.
 pub fn untreated() -> List<Item> {
   [1, 1, 2, 2, 3, 4, 4, 5, 5, 8, 8, 8, 8, 11, 11, 12, 12, 15, 17, 22, 23].map(week => ended(week))
+}
+
+// The trial, with the treated patients' withdrawals recorded as a second kind of ending.
+pub fn trial_with_losses() -> List<Group> {
+  mixed =
+    treated().map(item => if item.outcome is :withdrawn { ended(item.exit, "lost") } else { item })
+  [Group { name: "6-MP", items: mixed }, Group { name: "placebo", items: untreated() }]
 }
 
 // The groups are alike within each stratum, but most of A is in the one where more items end.
