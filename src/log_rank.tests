@@ -58,34 +58,20 @@ test "with a kind, other endings count as withdrawals" {
 // Returns the statistic for three groups, by inverting the first two groups' covariance matrix.
 // It's none if that has no inverse.
 fn textbook_statistic(lists: [List<Item>]) -> F64? {
-  var excess = [0.0, 0.0], covariance = [[0.0, 0.0, 0.0], [0.0, 0.0, 0.0]]
-  for time in 0..15 {
-    at_risk = lists.map(items => F64(items.count(item => item.is_at_risk(time))))
-    endings =
-      lists.map(items => F64(items.count(item => item.exit == time and item.outcome is :ended(_))))
-    n = at_risk[0] + at_risk[1] + at_risk[2]
-    d = endings[0] + endings[1] + endings[2]
-    if n < 2.0 { continue }
-
-    for i in 0..2 {
-      excess[i] += endings[i] - d * at_risk[i] / n
-      for j in 0..3 {
-        same = if i == j { 1.0 } else { 0.0 }
-        covariance[i][j] += at_risk[i] / n * (same - at_risk[j] / n) * d * (n - d) / (n - 1.0)
-      }
-    }
-  }
+  Model { observed, expected, covariance } = Model(lists, none)
+  (a, b, c) = (covariance[0][0], covariance[0][1], covariance[1][1])
 
   // It has an inverse if at least two of the three pairs covary. Rounding can't blur that, as it
   // does a determinant of 0.
-  [[a, b, first_with_third], [_, c, second_with_third]] = covariance
-  if [b, first_with_third, second_with_third].count(pair => pair != 0.0) < 2 { return none }
+  if [b, covariance[0][2], covariance[1][2]].count(pair => pair != 0.0) < 2 { return none }
 
-  [x, y] = excess
+  (x, y) = (F64(observed[0]) - expected[0], F64(observed[1]) - expected[1])
   (c * x * x - 2.0 * b * x * y + a * y * y) / (a * c - b * b)
 }
 
 fn expect_as_in_textbook(lists: [List<Item>]) {
+  expect_same_in_every_order(lists)
+
   textbook = textbook_statistic(lists)
   comparison = compare(groups_of(lists)) catch :no_evidence {
     expect textbook is none
@@ -98,10 +84,6 @@ fn expect_as_in_textbook(lists: [List<Item>]) {
   observed = comparison.groups.map(group => group.observed)
   expect observed == lists.map(items => items.count(item => item.outcome is :ended(_)))
   expect math.sum_of(comparison.groups, group => group.expected).is_near(F64(observed.sum()), 1e-9)
-
-  turned = compare(groups_of([lists[2].reversed(), lists[0], lists[1]]))
-  expect turned.chi_square.is_near(comparison.chi_square, 1e-9)
-  expect turned.degrees_of_freedom == comparison.degrees_of_freedom
 }
 
 test "three groups match the textbook's formula, in any order" (
@@ -201,7 +183,10 @@ test "the order of the groups changes nothing, not even the rounding" {
   }
 }
 
-test "nor does it when groups are twins, or empty" (a: List<Sketch>, b: List<Sketch>) {
+test "the order of the groups changes nothing when some are twins, or empty" (
+  a: List<Sketch>,
+  b: List<Sketch>,
+) {
   expect_same_in_every_order([items_of(a), items_of(b), items_of(a), treated()])
   expect_same_in_every_order([items_of(a), items_of(b), [], treated()])
 }

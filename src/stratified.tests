@@ -213,7 +213,7 @@ test "the order of the items and the groups changes nothing, not even the roundi
   }
 }
 
-test "nor does it when groups are twins, or are only alike apart from their strata" {
+test "the order of the groups changes nothing when some are twins, or only differ in their strata" {
   var rng = random.new(3)
   for _ in 0..10 {
     others = scattered(edit rng, draw_items(edit rng, 100), 2).map(group => group.items)

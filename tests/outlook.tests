@@ -174,7 +174,7 @@ test "the chance is the curve's later value, divided by its value at the age" (s
   }
 }
 
-// This is what users had to do by hand. It has no trace of the items that exit by the age.
+// `trimmed` counts its times from the age, and has no trace of the items that exit by then.
 test "an outlook is the curve of the items that outlast the age, to the last digit" (
   sketches: List<Sketch>,
   confidence: Confidence,
