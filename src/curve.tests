@@ -1,7 +1,7 @@
 import big { Nat }
 
 import ./samples/builders { ended, stepping_by, withdrawn }
-import ./samples/generators { Sketch, items_of }
+import ./samples/generators { Sketch, horizon, items_of }
 import ./samples/worked { treated, untreated }
 
 test "the leukemia trial gives the published curve and standard errors" {
@@ -58,7 +58,7 @@ test "survival is the product of the shares that outlast each moment" (sketches:
   expect Curve(items.reversed()).rows == curve.rows
 
   var product = 1.0
-  for time in -1..15 {
+  for time in -1..horizon {
     at_risk = items.filter(item => item.is_at_risk(time))
     endings = at_risk.count(item => item.exit == time and item.outcome is :ended(_))
     if endings > 0 { product *= 1.0 - F64(endings) / F64(at_risk.size) }
@@ -115,7 +115,7 @@ test "the median is the one that whole numbers give" (sketches: List<Sketch>) {
   items = items_of(sketches)
 
   var numerator = Nat.from_u64(1), denominator = Nat.from_u64(1), median = Median.not_reached
-  for time in 0..15 {
+  for time in 0..horizon {
     at_risk = items.filter(item => item.is_at_risk(time))
     if at_risk.is_empty() { continue }
 

@@ -11,7 +11,8 @@ pub fn Model.new(lists: [List<Item>], kind: Str?) -> Model {
   zeros = List.filled(lists.size, 0.0)
   var observed = List.filled(lists.size, 0), expected = zeros
   var covariance = List.filled(lists.size, zeros)
-  for time in 0..15 {
+  last_exit = lists.flat_map(items => items.map(item => item.exit)).max() else 0
+  for time in 0..=last_exit {
     at_risk = lists.map(items => F64(items.count(item => item.is_at_risk(time))))
     endings = lists.map(items => items.count(item => {
       item.exit == time and item.outcome is :ended(own) and own == (kind else own)

@@ -2,7 +2,9 @@ import random
 
 import ./items { Item }
 import ./samples/builders { ended, in_one_stratum, in_stratum, lists_in, withdrawn, without_strata }
-import ./samples/generators { GroupCount, all_orders, draw_items, scattered, scattered_labels }
+import ./samples/generators {
+  GroupCount, all_orders, draw_items, horizon, scattered, scattered_labels,
+}
 import ./samples/worked {
   chained_groups, different_mix, groups_that_never_meet, kinds_and_late_entries, two_regions,
   two_regions_and_a_lone_group,
@@ -112,7 +114,7 @@ fn plain_sums(
   var r = 0.0, s = 0.0, v = 0.0
   for label in scattered_labels {
     lists = lists_in(groups, label)
-    for time in 0..15 {
+    for time in 0..horizon {
       at_risk = lists.map(items => F64(items.count(item => item.is_at_risk(time))))
       endings = lists.map(items => F64(items.count(item => {
         item.exit == time and item.outcome is :ended(own) and own == (kind else own)

@@ -1,5 +1,5 @@
 import ./samples/builders { ended, withdrawn }
-import ./samples/generators { Sketch, items_of }
+import ./samples/generators { Sketch, horizon, items_of }
 
 test "an item withdrawn at an ending's time still counts as at risk" {
   expect RiskTable([withdrawn(5), ended(5), ended(8)]).rows == [
@@ -33,7 +33,7 @@ test "the counts match a roll call at every moment" (sketches: List<Sketch>) {
   table = RiskTable(items)
 
   var present = items.filter(item => item.entry == 0), rows = List<Counts>()
-  for time in 0..15 {
+  for time in 0..horizon {
     leaving = present.filter(item => item.exit == time)
     joining = items.filter(item => time > 0 and item.entry == time)
     counts = Counts {

@@ -1,5 +1,5 @@
 import ./samples/builders { ended, halving, withdrawn }
-import ./samples/generators { Sketch, items_of }
+import ./samples/generators { Sketch, horizon, items_of }
 
 test "each ending takes its part of what was left" {
   shares = cumulative_shares([
@@ -62,7 +62,7 @@ test "the shares and survival add up to 1" (sketches: List<Sketch>, confidence: 
   shares = cumulative_shares(items, confidence)
   expect cumulative_shares(items.reversed(), confidence).entry_list() == shares.entry_list()
 
-  for time in -1..15 {
+  for time in -1..horizon {
     survival = Curve(items).at(time) else {
       expect shares.all((_, curve) => curve.at(time) is none)
       continue

@@ -4,7 +4,7 @@ import random
 import survival { Confidence, Curve, Estimate, Item, MedianInterval, Outcome }
 
 import ../src/samples/builders { ended, stepping_by, withdrawn }
-import ../src/samples/generators { Sketch, draw_items, items_of }
+import ../src/samples/generators { Sketch, draw_items, horizon, items_of, latest_exit }
 
 fn pumps() -> Curve {
   Curve([1, 2, 4, 6, 9].map(age => ended(age)) + [withdrawn(4), withdrawn(10)])
@@ -126,11 +126,12 @@ test "outlooks at different confidences aren't equal, even with no bands" {
   expect usual != narrow and outlook_at(usual, 1) != outlook_at(narrow, 1)
 }
 
-type Age = Int where -1 <= it <= 14
+// From before any generated item is at risk until after they've all exited.
+type AnyTime = Int where -1 <= it < horizon
 
 test "the chance and its standard error are what counting the items gives" (
   sketches: List<Sketch>,
-  age: Age,
+  age: AnyTime,
 ) {
   items = items_of(sketches)
   curve = Curve(items)
@@ -138,7 +139,7 @@ test "the chance and its standard error are what counting the items gives" (
   outlook = curve.outlook(age) else return
 
   var chance = 1.0, greenwood_sum = 0.0
-  for further in -2..20 {
+  for further in -2..horizon + 5 {
     time = age + further
     at_risk = F64(items.count(item => item.is_at_risk(time)))
     endings = F64(items.count(item => item.exit == time and item.outcome is :ended(_)))
@@ -160,12 +161,12 @@ test "the chance and its standard error are what counting the items gives" (
 test "the chance is the curve's later value, divided by its value at the age" (seed: u64) {
   var rng = random.new(seed)
   curve = Curve(draw_items(edit rng, 30))
-  for age in 0..14 {
+  for age in 0..=latest_exit {
     outlook = curve.outlook(age) else continue
     now = curve.at(age)?.value else panic("the age is before the last exit")
     if now == 0.0 { continue }
 
-    for further in 0..15 {
+    for further in 0..horizon {
       match curve.at(age + further) {
         some(later) => expect is_chance(outlook.at(further), later.value / now)
         none => expect outlook.at(further) is none
@@ -180,7 +181,7 @@ test "an outlook is the curve of the items that outlast the age, to the last dig
   confidence: Confidence,
 ) {
   items = items_of(sketches)
-  for age in 0..14 {
+  for age in 0..=latest_exit {
     kept = items.filter(item => item.exit > age)
     trimmed = kept.map(item => Item(max(item.entry - age, 0), item.exit - age, item.outcome))
 
@@ -192,9 +193,9 @@ test "an outlook is the curve of the items that outlast the age, to the last dig
 
 test "an outlook's own outlook is the curve's at the sum of their ages" (sketches: List<Sketch>) {
   curve = Curve(items_of(sketches), 0.6)
-  for age in 0..14 {
+  for age in 0..=latest_exit {
     outlook = curve.outlook(age) else continue
-    for further in 0..14 {
+    for further in 0..=latest_exit {
       expect outlook.outlook(further) == curve.outlook(age + further)
     }
   }

@@ -2,6 +2,8 @@
 
 import survival { Curve, Item, Outcome, RiskTable }
 
+import ../src/samples/generators { Age, Sketch, horizon, items_of }
+
 // An item that could have ended on its first recorded day.
 fn seen_on_days(first: Int, last: Int, outcome: Outcome) -> Item { Item(first, last + 1, outcome) }
 
@@ -27,21 +29,16 @@ test "an item is at risk on just the days when it was seen" {
   }
 }
 
-type Age = Int where 0 <= it <= 6
-
 test "starting from an age keeps the later counts, and no earlier ending" (
-  stays: List<(Age, Age, Bool)>,
+  sketches: List<Sketch>,
   start: Age,
 ) {
-  items = stays.map(((entry, stay, has_ended)) => {
-    Item(entry, entry + stay + min(entry, 1), if has_ended { :ended("closed") } else { :withdrawn })
-  })
-
+  items = items_of(sketches)
   kept = items.filter(item => item.exit > start)
   from_start = kept.map(item => Item(max(item.entry, start), item.exit, item.outcome))
 
   expect kept.is_empty() or Curve(from_start).at(start)?.value == 1.0
-  for time in start + 1..15 {
+  for time in start + 1..horizon {
     expect RiskTable(from_start).at(time) == RiskTable(items).at(time)
   }
 }

@@ -7,7 +7,15 @@ import ../strata { StratifiedGroup, StratifiedItem }
 import ./builders { lettered }
 
 // The times are few, so that generated items often tie.
-pub type Age = Int where 0 <= it <= 6
+const max_age = 6
+
+// No generated item exits after this. It's the longest stay, from just after the latest entry.
+pub const latest_exit = max_age + 1 + max_age
+
+// The times in `0..horizon` cover every generated item's life, and one moment beyond.
+pub const horizon = latest_exit + 2
+
+pub type Age = Int where 0 <= it <= max_age
 pub type Fate = broke | wore_out | stolen | withdrawn
 pub data Sketch { is_late: Bool, entry: Age, stay: Age, fate: Fate }
 
@@ -26,8 +34,8 @@ pub fn items_of(sketches: [Sketch]) -> List<Item> {
 pub fn draw_items(edit rng: random.Rng, size: Size) -> List<Item> {
   items_of(List.filled_by(size, _ => Sketch {
     is_late: rng.below(2) == 0,
-    entry: rng.below(7),
-    stay: rng.below(7),
+    entry: rng.below(max_age + 1),
+    stay: rng.below(max_age + 1),
     fate: Fate.all[rng.below(Fate.all.size)],
   }))
 }
