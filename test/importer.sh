@@ -20,13 +20,8 @@ ship() (
   out/main > "$work/printed"
 )
 
-# README.md's examples print what their comments say.
-run_example() {
-  awk -v wanted="$1" '/^```/ { inside = ($0 == "```stet" && ++seen == wanted); next } inside' \
-    "$package/README.md" | ship "example_$1"
-}
-
-run_example 1
+# README.md's example prints what its comments say.
+awk '/^```/ { inside = ($0 == "```stet"); next } inside' "$package/README.md" | ship example
 diff - "$work/printed" <<'END'
 2: 4 at risk, survival 0.75
 3: 2 at risk, survival 0.75
@@ -41,7 +36,12 @@ card failed: 0.25
 p = 0.30
 END
 
-run_example 2
+# So do the two short demos.
+ship_demo() {
+  sed 's|^import survival|import local/survival|' "$package/demo/$1.stet" | ship "$1_demo"
+}
+
+ship_demo outlook
 diff - "$work/printed" <<'END'
 Another 2 years: 0.80
 0.20 to 0.97
@@ -49,7 +49,7 @@ Median years left: 6
 1 to not reached
 END
 
-run_example 3
+ship_demo strata
 diff - "$work/printed" <<'END'
 p = 0.45
 north, basic: 2 ended, 1.33 expected
