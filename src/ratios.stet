@@ -136,6 +136,7 @@ fn sums_over_strata(groups: [StratifiedGroup], reference: Int, kind: Str?) -> Li
   strata = split_into_strata(groups)
   var totals = List.filled(groups.size, Sums {})
   for done, stratum in strata {
+    // The totals are those of the strata so far.
     invariant are_sums_among(totals, groups, reference, kind, strata[..done])
 
     spec before = totals

@@ -70,6 +70,7 @@ pub fn cumulative_shares(
 
   var by_kind = Map<Text, ShareCurve>()
   for done, kind in kinds {
+    // Each kind so far has its curve.
     invariant every earlier in kinds[..done] { by_kind.has(earlier) }
     invariant every earlier, shares in by_kind {
       not shares.rows.is_empty()

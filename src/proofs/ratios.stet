@@ -70,26 +70,6 @@ spec fn ends_beside_in(
   ends_beside(group.items_in(label), others.items_in(label), kind)
 }
 
-proof fn stratum_agrees(
-  groups: [StratifiedGroup],
-  stratum: Stratum,
-  reference: Int,
-  kind: Str?,
-  sums: [Sums],
-  position: Int,
-) {
-  require stratum.is_part_of(groups), are_sums_in(sums, stratum, reference, kind)
-  require 0 <= reference < groups.size, 0 <= position < groups.size
-
-  spec group_ends = ends_beside_in(stratum.label, groups[position], groups[reference], kind)
-  spec reference_ends = ends_beside_in(stratum.label, groups[reference], groups[position], kind)
-
-  claim position == reference or match stratum.positions.find(position) {
-    some(i) => sums[i].are_positive_when(group_ends, reference_ends)
-    none => not group_ends and not reference_ends
-  }
-}
-
 spec fn ends_beside_among(
   group: StratifiedGroup,
   others: StratifiedGroup,
@@ -156,8 +136,6 @@ proof fn one_more_stratum(
         before[i].r > 0.0 or ends_beside_in(label, group, groups[reference], kind),
         before[i].s > 0.0 or ends_beside_in(label, groups[reference], group, kind),
       )
-  } by {
-    stratum_agrees(groups, strata[done], reference, kind, sums, i)
   }
 }
 

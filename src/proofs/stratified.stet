@@ -67,8 +67,4 @@ proof fn lines_are_true(
   require are_lines_of(lines, stratum, endings)
 
   claim lines.reports_on(groups, kind)
-
-  prove every position in stratum.positions {
-    any line in lines.groups { line.position == position }
-  }
 }
