@@ -2,8 +2,8 @@
 
 This Stet package estimates how long things last, such as subscriptions, machine parts or support
 tickets, while many of them are still going. You say when each item was watched and how it ended, if
-it did. The package tells you the chance of lasting to each age, the median lifetime, how much is
-due to each kind of ending, and whether groups differ.
+it did. The package tells you the chance of lasting to each age, the median lifetime, the share
+that ends in each way, and whether groups differ.
 
 ## Getting started
 Make a program, and add the package to it.
