@@ -1,8 +1,8 @@
 // The calls that users make, with each argument that they may leave out.
 
-import ./src/samples/builders { ended, in_stratum, stepping_by }
-import ./src/samples/generators { Sketch, items_of }
-import ./src/samples/worked { trial_with_losses }
+import ./src/sample_builders { ended, in_stratum, stepping_by }
+import ./src/sample_cases { trial_with_losses }
+import ./src/sample_generators { Sketch, items_of }
 
 test "a comparison counts just the kind that it's given" {
   groups = trial_with_losses()

@@ -1,8 +1,8 @@
 import big { Nat }
 
-import ./samples/builders { ended, stepping_by, withdrawn }
-import ./samples/generators { Sketch, horizon, items_of }
-import ./samples/worked { treated, untreated }
+import ./sample_builders { ended, stepping_by, withdrawn }
+import ./sample_cases { treated, untreated }
+import ./sample_generators { Sketch, horizon, items_of }
 
 test "the leukemia trial gives the published curve and standard errors" {
   published = [

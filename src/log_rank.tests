@@ -1,9 +1,9 @@
 import random
 
 import ./model { Model }
-import ./samples/builders { ended, withdrawn }
-import ./samples/generators { GroupCount, Sketch, all_orders, draw_items, items_of }
-import ./samples/worked { treated, trial_with_losses, untreated }
+import ./sample_builders { ended, withdrawn }
+import ./sample_cases { treated, trial_with_losses, untreated }
+import ./sample_generators { GroupCount, Sketch, all_orders, draw_items, items_of }
 
 fn groups_of(lists: [List<Item>]) -> List<Group> {
   List.filled_by(lists.size, i => Group { name: "{i}", items: lists[i] })

@@ -1,13 +1,13 @@
 import random
 
 import ./items { Item }
-import ./samples/builders { ended, in_one_stratum, in_stratum, lists_in, withdrawn, without_strata }
-import ./samples/generators {
-  GroupCount, all_orders, draw_items, horizon, scattered, scattered_labels,
-}
-import ./samples/worked {
+import ./sample_builders { ended, in_one_stratum, in_stratum, lists_in, withdrawn, without_strata }
+import ./sample_cases {
   chained_groups, different_mix, groups_that_never_meet, kinds_and_late_entries, two_regions,
   two_regions_and_a_lone_group,
+}
+import ./sample_generators {
+  GroupCount, all_orders, draw_items, horizon, scattered, scattered_labels,
 }
 
 fn rounded(ratios: [GroupRatio]) -> List<Text> {

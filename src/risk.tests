@@ -1,5 +1,5 @@
-import ./samples/builders { ended, withdrawn }
-import ./samples/generators { Sketch, horizon, items_of }
+import ./sample_builders { ended, withdrawn }
+import ./sample_generators { Sketch, horizon, items_of }
 
 test "an item withdrawn at an ending's time still counts as at risk" {
   expect RiskTable([withdrawn(5), ended(5), ended(8)]).rows == [

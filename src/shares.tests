@@ -1,5 +1,5 @@
-import ./samples/builders { ended, halving, withdrawn }
-import ./samples/generators { Sketch, horizon, items_of }
+import ./sample_builders { ended, halving, withdrawn }
+import ./sample_generators { Sketch, horizon, items_of }
 
 test "each ending takes its part of what was left" {
   shares = cumulative_shares([

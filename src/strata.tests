@@ -1,4 +1,4 @@
-import ./samples/builders { ended, in_stratum, withdrawn }
+import ./sample_builders { ended, in_stratum, withdrawn }
 
 test "a stratum has just the groups with items there, and just those items" {
   a = in_stratum("south", [ended(1)])

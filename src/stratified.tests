@@ -3,15 +3,15 @@ import random
 import ./distributions { chi_square_tail }
 import ./log_rank { compare }
 import ./model { Model }
-import ./samples/builders {
+import ./sample_builders {
   ended, in_one_stratum, in_stratum, lettered, lists_in, withdrawn, without_strata,
 }
-import ./samples/generators {
-  GroupCount, Sketch, all_orders, draw_items, items_of, scattered, scattered_labels,
-}
-import ./samples/worked {
+import ./sample_cases {
   chained_groups, different_mix, groups_that_never_meet, kinds_and_late_entries, two_regions,
   two_regions_and_a_lone_group,
+}
+import ./sample_generators {
+  GroupCount, Sketch, all_orders, draw_items, items_of, scattered, scattered_labels,
 }
 
 fn totals(comparison: StratifiedComparison) -> List<Text> {

@@ -2,7 +2,7 @@
 
 import survival { Curve, Estimate, Group, Item, MedianInterval, RiskTable }
 
-import ../src/samples/builders { ended, halving, withdrawn }
+import ../src/sample_builders { ended, halving, withdrawn }
 
 // Returns a call's failure as text.
 fn reason<E: Shown>(call: fn() fails E) -> Text {

@@ -3,8 +3,8 @@
 import random
 import survival { Confidence, Curve, Estimate, Item, MedianInterval, Outcome }
 
-import ../src/samples/builders { ended, stepping_by, withdrawn }
-import ../src/samples/generators { Sketch, draw_items, horizon, items_of, latest_exit }
+import ../src/sample_builders { ended, stepping_by, withdrawn }
+import ../src/sample_generators { Sketch, draw_items, horizon, items_of, latest_exit }
 
 fn pumps() -> Curve {
   Curve([1, 2, 4, 6, 9].map(age => ended(age)) + [withdrawn(4), withdrawn(10)])

@@ -4,7 +4,7 @@ import big { Integer }
 import random
 import survival { Item, Outcome, RiskTable }
 
-import ../src/samples/builders { halving }
+import ../src/sample_builders { halving }
 
 // The model's numbers are whole multiples of 2^-places, so it can subtract without losing digits.
 const places = 1200

@@ -2,7 +2,7 @@
 
 import survival { Curve, Item, Outcome, RiskTable }
 
-import ../src/samples/generators { Age, Sketch, horizon, items_of }
+import ../src/sample_generators { Age, Sketch, horizon, items_of }
 
 // An item that could have ended on its first recorded day.
 fn seen_on_days(first: Int, last: Int, outcome: Outcome) -> Item { Item(first, last + 1, outcome) }

@@ -1,9 +1,9 @@
 // The items of worked cases that several tests share.
 
-import ../groups { Group }
-import ../items { Item }
-import ../strata { StratifiedGroup }
-import ./builders { ended, in_stratum, lettered, withdrawn }
+import ./groups { Group }
+import ./items { Item }
+import ./sample_builders { ended, in_stratum, lettered, withdrawn }
+import ./strata { StratifiedGroup }
 
 // Weeks of remission in the leukemia trial of Freireich and others (1963), whose results are in
 // most textbooks. These patients were given the drug 6-MP.

@@ -2,9 +2,9 @@
 
 import random
 
-import ../items { Item, Outcome }
-import ../strata { StratifiedGroup, StratifiedItem }
-import ./builders { lettered }
+import ./items { Item, Outcome }
+import ./sample_builders { lettered }
+import ./strata { StratifiedGroup, StratifiedItem }
 
 // The times are few, so that generated items often tie.
 const max_age = 6

@@ -1,8 +1,8 @@
 // Short ways for tests to build items and groups, and to rearrange them.
 
-import ../groups { Group }
-import ../items { Item }
-import ../strata { StratifiedGroup, StratifiedItem }
+import ./groups { Group }
+import ./items { Item }
+import ./strata { StratifiedGroup, StratifiedItem }
 
 pub fn ended(exit: Int, kind: Str = "broke") -> Item { Item(0, exit, :ended(kind)) }
 
